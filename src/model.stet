@@ -1,0 +1,125 @@
+// Closed loops of rods, and models made of loops that never touch.
+import ./grid { Point, Rod, lies_on }
+
+// The rods are in the order of travel, and a right-angle connector joins each one to the next.
+pub data Loop { name: Text, rods: List<Rod> }
+  where rods.size >= 4 and every i in 0..rods.size { joins(rods[i], rods[following(i, rods.size)]) }
+
+fn following(index: Size, count: Size) -> Int {
+  if index + 1 == count { 0 } else { index + 1 }
+}
+
+fn joins(rod: Rod, next: Rod) -> Bool {
+  rod.is_straight() and rod.to == next.from and rod.axis() != next.axis()
+}
+
+// The named loops share a point. A loop that touches itself is named twice.
+pub data Touch { first: Text, second: Text, at: Point }
+
+pub Touch is Shown {
+  fn text(self) -> Text {
+    other = if @first == @second { "itself" } else { @second }
+    "{@first} touches {other} at {@at}"
+  }
+}
+
+// Returns the loop that visits the stops in turn and goes back to the first. Each leg has to follow
+// an axis, and legs that carry straight on become one rod.
+pub fn Loop.through(name: Str, stops: [Point]) -> Loop {
+  var corners = List<Point>()
+  for i, stop in stops {
+    arriving = Rod { from: stops[(i - 1).floor_mod(stops.size)], to: stop }.direction()
+    leaving = Rod { from: stop, to: stops[following(i, stops.size)] }.direction()
+    if arriving == leaving { continue }
+    if arriving.axis == leaving.axis { fail Touch { first: name, second: name, at: stop } }
+    corners.push(stop)
+  }
+
+  rods = List.filled_by(corners.size, i => {
+    Rod { from: corners[i], to: corners[following(i, corners.size)] }
+  })
+
+  Loop { name, rods }
+}
+
+pub fn Loop.length(self) -> i128 { @rods.sum(rod => i128(rod.length())) }
+
+pub type Model { pub readonly loops: List<Loop> }
+  claim never_touch(@loops)
+
+// No two rods share a point, unless a connector joins them.
+spec fn never_touch(loops: [Loop]) -> Bool {
+  every a in 0..loops.size {
+    avoids_itself(loops[a].rods)
+      and every b in 0..a { avoid_each_other(loops[a].rods, loops[b].rods) }
+  }
+}
+
+spec fn avoids_itself(rods: [Rod]) -> Bool {
+  every i in 0..rods.size {
+    every j in 0..i {
+      j == i - 1 or i - j == rods.size - 1 or are_apart(rods[i], rods[j])
+    }
+  }
+}
+
+spec fn avoid_each_other(rods: [Rod], others: [Rod]) -> Bool {
+  every rod in rods {
+    every other in others { are_apart(rod, other) }
+  }
+}
+
+spec fn are_apart(rod: Rod, other: Rod) -> Bool {
+  every point: Point { not (lies_on(point, rod) and lies_on(point, other)) }
+}
+
+pub fn Model.of(take loops: List<Loop>) -> Model {
+  claim succeeds == never_touch(old loops)
+  claim if succeeds { result.loops == old loops }
+
+  for a, later in loops {
+    invariant never_touch(loops[..a])
+
+    if self_contact(later.rods) is some(at) {
+      fail Touch { first: later.name, second: later.name, at }
+    }
+
+    for b in 0..a {
+      invariant every earlier in 0..b { avoid_each_other(later.rods, loops[earlier].rods) }
+
+      if mutual_contact(later.rods, loops[b].rods) is some(at) {
+        fail Touch { first: loops[b].name, second: later.name, at }
+      }
+    }
+  }
+
+  Model { loops }
+}
+
+fn self_contact(rods: [Rod]) -> Point? {
+  claim (result is none) == avoids_itself(rods)
+
+  for i in 0..rods.size {
+    for j in 0..i {
+      are_joined = following(j, rods.size) == i or following(i, rods.size) == j
+      if not are_joined and rods[i].contact(rods[j]) is some(point) { return point }
+    }
+  }
+
+  none
+}
+
+fn mutual_contact(rods: [Rod], others: [Rod]) -> Point? {
+  claim (result is none) == avoid_each_other(rods, others)
+
+  for rod in rods {
+    for other in others {
+      if rod.contact(other) is some(point) { return point }
+    }
+  }
+
+  none
+}
+
+pub fn Model.length(self) -> i128 { @loops.sum(ring => ring.length()) }
+pub fn Model.rod_count(self) -> Int { @loops.sum(ring => ring.rods.size) }
