@@ -1,0 +1,74 @@
+fn rewritten(text: Str) -> Text {
+  write_model(read_model(text)).join("\n") catch e { "{e}" }
+}
+
+test "headings, comments, capitals and continued lines" {
+  expect rewritten("x+1 x+2 y+1 x-3 y-1") == "loop at 0,0,0: x+3 y+1 x-3 y-1"
+  expect rewritten("\u{feff}# note: a\r\na:\r\n  X+1 z+1 # half\r\n\r\n\tx-1 z-1\r\n")
+    == "a at 0,0,0: x+1 z+1 x-1 z-1"
+  expect rewritten("a: x+1 y+1 x-1 y-1\nb at 5, -6, 7: x+1 y+1 x-2 y-1 x+1")
+    == "a at 0,0,0: x+1 y+1 x-1 y-1\nb at 6,-6,7: y+1 x-2 y-1 x+2"
+}
+
+test "each mistake has its own message" {
+  expect rewritten(" # nothing") == "there are no loops in the input"
+  expect rewritten("\na:") == "line 2: a has no steps"
+  expect rewritten("a: x+1\ny+2") == "line 1: a doesn't close: it starts at 0,0,0 and ends at 1,2,0"
+  expect rewritten("a: x+1\na: x+1") == "line 2: there is already a loop named a"
+  expect rewritten("x+2 x-2") == "loop touches itself at 0,0,0"
+  expect rewritten("x+1 y+1 x-1 y-1 x+1 y+1 x-1 y-1") == "loop touches itself at 0,0,0"
+  expect rewritten("a: x+2 y+2 x-2 y-2\nb at 1,0,-1: z+2 y+1 z-2 y-1") == "a touches b at 1,0,0"
+}
+
+test "malformed steps" {
+  word = each("x", "x+", "x+0", "x3", "w+1", "x+-1", "x+1.5", "é+1", "x+99999999999999999999")
+  expect rewritten(word) == "line 1: expected a step such as x+3 or z-1, but found `{word}`"
+}
+
+test "malformed headings" {
+  heading = each(":", "two words:", "a at:", "a at 1,2:", "a at 1,2,3 4:", "a\u{1b}b:")
+  expect read_model(heading) fails BadLine { number: 1, problem: :bad_heading }
+}
+
+test "coordinates reach 10^18 and no further" {
+  edge = max_coordinate
+  widest = "a at {-edge},0,0: x+{2 * edge} y+1 x-{2 * edge} y-1"
+  expect rewritten(widest) == widest
+
+  beyond = each("a at 0,0,{-edge - 1}:", "x+{edge} x+1", "x+1 x+{Int.max_value()}")
+  expect read_model(beyond) fails BadLine { number: 1, problem: :out_of_range }
+}
+
+test "damaged input is refused, or gives a model that reads back" (position: u16, new_byte: u8?) {
+  var input = copy "a: x+2 y+2 x-2 y-2 # one\nb at 1,1,-1: z+2 y+2\n z-2 y-2\n".bytes
+  index = Int(position) % input.size
+  if new_byte is some(byte) { input[index] = byte } else { input.truncate(index) }
+  model = read_model(input.utf8_lossy()) catch _ { return }
+  expect read_model(write_model(model).join("\n")) == model
+}
+
+test "a closed walk is accepted just if it visits no point twice" (walk: List<Direction>) {
+  var words = List<Text>(), visited = List<Point>(), at = Point(0, 0, 0)
+  for direction in walk {
+    words.push("{direction.label}1")
+    at = at.moved(direction)
+    visited.push(at)
+  }
+
+  for homeward in Direction.all {
+    while at.along(homeward.axis) * homeward.sign < 0 {
+      words.push("{homeward.label}1")
+      at = at.moved(homeward)
+      visited.push(at)
+    }
+  }
+
+  is_simple = visited.size >= 4 and Set.of(visited).size == visited.size
+  model = read_model(words.join(" ")) catch _ {
+    expect not is_simple
+    return
+  }
+
+  expect is_simple and model.length() == visited.size
+  expect read_model(write_model(model).join("\n")) == model
+}
