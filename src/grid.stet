@@ -11,6 +11,17 @@ pub table Direction | axis: Axis | sign: Int | label: Str {
   down              | :z         | -1        | "z-"
 }
 
+pub fn Direction.opposite(self) -> Direction {
+  match self {
+    :east => :west
+    :west => :east
+    :north => :south
+    :south => :north
+    :up => :down
+    :down => :up
+  }
+}
+
 pub data Point { x: Int, y: Int, z: Int }
 
 pub Point is Shown {
@@ -26,6 +37,8 @@ pub fn Point.along(self, axis: Axis) -> Int {
     :z => @z
   }
 }
+
+pub fn Point.toward(self, direction: Direction) -> Int { direction.sign * @along(direction.axis) }
 
 pub fn Point.moved(self, direction: Direction, distance: Int = 1) -> Point {
   match direction {
@@ -63,7 +76,7 @@ pub fn Rod.low(self, axis: Axis) -> Int { min(@from.along(axis), @to.along(axis)
 pub fn Rod.high(self, axis: Axis) -> Int { max(@from.along(axis), @to.along(axis)) }
 pub fn Rod.length(self) -> Int { @high(@axis()) - @low(@axis()) }
 
-spec fn is_between(value: Int, one: Int, other: Int) -> Bool {
+pub spec fn is_between(value: Int, one: Int, other: Int) -> Bool {
   one <= value <= other or other <= value <= one
 }
 
