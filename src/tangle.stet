@@ -1,0 +1,209 @@
+// A model as unit steps between grid points, and the one move that may change it.
+import ./grid { Direction, Point }
+import ./model { Loop, Model }
+
+// A strand's way through one grid point. `ring` is the position of its loop in the model.
+pub data Joint { previous: Point, next: Point, ring: Size }
+
+// A point has at most one joint, so strands can't touch.
+pub type Tangle { names: List<Text>, pub readonly joints: Map<Point, Joint> }
+  claim every point, _ in @joints { is_unbroken_at(@joints, point) }
+
+fn is_unbroken_at(joints: Map<Point, Joint>, point: Point) -> Bool {
+  joint = joints.get(point) else return true
+  carries_on(point, joint, joints.get(joint.previous), joints.get(joint.next))
+}
+
+// The strand goes on by a unit step, without ending, doubling back or changing to another loop.
+fn carries_on(point: Point, joint: Joint, previous: Joint?, next: Joint?) -> Bool {
+  (some(behind), some(ahead)) = (previous, next) else return false
+  are_neighbors(point, joint.next)
+    and joint.next != joint.previous
+    and ahead.previous == point
+    and behind.next == point
+    and ahead.ring == joint.ring
+}
+
+fn are_neighbors(a: Point, b: Point) -> Bool {
+  (i128(a.x) - b.x).abs() + (i128(a.y) - b.y).abs() + (i128(a.z) - b.z).abs() == 1
+}
+
+pub fn Tangle.of(model: Model) -> Tangle {
+  var joints = Map<Point, Joint>()
+  for ring, each in model.loops {
+    points = each.rods.flat_map(rod => {
+      List.filled_by(rod.length(), distance => rod.from.moved(rod.direction(), distance))
+    })
+
+    for i, point in points {
+      previous = points[(i - 1).floor_mod(points.size)]
+      joints[point] = Joint { previous, next: points[(i + 1) % points.size], ring }
+    }
+  }
+
+  for point, _ in joints {
+    if not is_unbroken_at(joints, point) { panic("a model's loops are closed and never touch") }
+  }
+
+  Tangle { names: model.loops.map(each => each.name), joints }
+}
+
+// Each loop starts at its least point, and keeps its direction of travel.
+pub fn Tangle.to_model(self) -> Model {
+  var stops = List.filled(@names.size, List<Point>())
+  for start in @joints.keys().sorted_by(point => (point.x, point.y, point.z)) {
+    edit route = stops[@joints[start].ring]
+    if not route.is_empty() { continue }
+    var point = start
+    while route.is_empty() or point != start {
+      route.push(point)
+      point = @joints[point].next
+    }
+  }
+
+  Model.of(List.filled_by(stops.size, ring => Loop.through(@names[ring], stops[ring]))) catch _ {
+    panic("a tangle's strands never touch")
+  }
+}
+
+// The step that leaves `from` would sweep a unit square if it were pushed sideways. Strands follow
+// grid lines, so one can only reach that square by way of a corner. The way is clear if each far
+// corner is empty, or is where this same strand has just come from or is about to go.
+spec fn is_clear(joints: Map<Point, Joint>, from: Point, far_from: Point, far_to: Point) -> Bool {
+  joints.get(from) is some(start)
+    and joints.get(start.next) is some(end)
+    and (not joints.has(far_from) or far_from == start.previous)
+    and (not joints.has(far_to) or far_to == end.next)
+}
+
+// Whether the strand runs around all four sides of the square, which leaves it nowhere to go.
+spec fn encircles(joints: Map<Point, Joint>, far_from: Point, far_to: Point) -> Bool {
+  joints.get(far_to) is some(joint) and joint.next == far_from
+}
+
+// Pushes the step that leaves `from` sideways across a unit square, if that's safe. The strand
+// gives up the sides of the square that it ran along, and takes the others. So a straight step
+// grows a bump, a corner flips over, and a bump is flattened.
+pub fn Tangle.push(edit self, from: Point, direction: Direction) -> Bool {
+  require @joints.has(from)
+
+  spec was = old @joints
+  spec end = was[from].next
+  spec far_start = from.moved(direction)
+  spec far_end = end.moved(direction)
+
+  // A move is accepted only if it sweeps through no other strand.
+  claim result
+    == (is_clear(was, from, far_start, far_end) and not encircles(was, far_start, far_end))
+  claim if result {
+    @joints.get(far_start) is some(moved) and moved.next == far_end
+  }
+
+  claim result or identical(self, old self)
+
+  // No other loop is disturbed, and nothing changes beyond the square.
+  claim every point, other in was { other.ring == was[from].ring or @joints.get(point) == other }
+  claim every point: Point {
+    [from, end, far_start, far_end].has(point) or @joints.get(point) == was.get(point)
+  }
+
+  Joint { previous, next: to, .. } = @joints[from]
+  (far_from, far_to) = (from.moved(direction), to.moved(direction))
+  (trims_start, trims_end) = (previous == far_from, @joints[to].next == far_to)
+  if not trims_start and @joints.has(far_from) { return false }
+  if not trims_end and @joints.has(far_to) { return false }
+  if trims_start and trims_end and @joints[far_to].next == far_from { return false }
+
+  square = Square { from, to, far_from, far_to }
+  reroute(edit @joints, square)
+  prove every point, _ in @joints { is_unbroken_at(@joints, point) } by {
+    rerouting_breaks_nothing(was, square, point)
+  }
+
+  true
+}
+
+// A step, and the opposite side of a unit square that it's pushed to.
+data Square { from: Point, to: Point, far_from: Point, far_to: Point }
+
+// A far corner that has a joint belongs to this strand, which then skips the near corner.
+fn reroute(edit joints: Map<Point, Joint>, square: Square) {
+  require joints.has(square.from), joints.has(square.to)
+  proved require has_four_corners(square)
+
+  claim every point: Point { joints.get(point) == rerouted(old joints, square, point) }
+
+  Square { from, to, far_from, far_to } = square
+  ring = joints[from].ring
+  if edit joints.get(far_from) is some(joint) {
+    joint.next = far_to
+    joints.swap_remove(from)
+  } else {
+    joints[from].next = far_from
+    joints[far_from] = Joint { previous: from, next: far_to, ring }
+  }
+
+  if edit joints.get(far_to) is some(joint) {
+    joint.previous = far_from
+    joints.swap_remove(to)
+  } else {
+    joints[to].previous = far_to
+    joints[far_to] = Joint { previous: far_from, next: to, ring }
+  }
+}
+
+spec fn has_four_corners(square: Square) -> Bool {
+  Square { from, to, far_from, far_to } = square
+  from != to
+    and from != far_from
+    and from != far_to
+    and to != far_from
+    and to != far_to
+    and far_from != far_to
+}
+
+// The joint that a point has once the step has been pushed across the square.
+spec fn rerouted(was: Map<Point, Joint>, square: Square, point: Point) -> Joint? {
+  Square { from, to, far_from, far_to } = square
+  (start, end) = (try was.get(from), try was.get(to))
+  if point == from {
+    return if was.has(far_from) { none } else { Joint { ..start, next: far_from } }
+  }
+
+  if point == to {
+    return if was.has(far_to) { none } else { Joint { ..end, previous: far_to } }
+  }
+
+  if point == far_from {
+    return Joint { ..(was.get(point) else Joint { ..start, previous: from }), next: far_to }
+  }
+
+  if point == far_to {
+    return Joint { ..(was.get(point) else Joint { ..start, next: to }), previous: far_from }
+  }
+
+  was.get(point)
+}
+
+proof fn rerouting_breaks_nothing(was: Map<Point, Joint>, square: Square, point: Point) {
+  require is_unbroken_at(was, point)
+  require is_unbroken_at(was, square.far_from), is_unbroken_at(was, square.far_to)
+  require is_unbroken_at(was, square.from), is_unbroken_at(was, square.to)
+  require has_four_corners(square), was.get(square.from) is some(start) and start.next == square.to
+  require are_neighbors(square.from, square.far_from), are_neighbors(square.far_from, square.far_to)
+  require are_neighbors(square.far_to, square.to)
+  require is_clear(was, square.from, square.far_from, square.far_to)
+  require not encircles(was, square.far_from, square.far_to)
+
+  claim ends_unbroken(was, square, point)
+
+  prove ends_unbroken(was, square, square.from)
+  prove ends_unbroken(was, square, square.to)
+  prove ends_unbroken(was, square, square.far_from)
+  prove ends_unbroken(was, square, square.far_to)
+}
+
+spec fn ends_unbroken(was: Map<Point, Joint>, square: Square, point: Point) -> Bool {
+  joint = rerouted(was, square, point) else return true
+  carries_on(point, joint, rerouted(was, square, joint.previous), rerouted(was, square, joint.next))
+}
