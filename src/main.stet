@@ -2,11 +2,14 @@ import cli
 import io
 import system
 import ./notation
+import ./search
 
 // Shortens knots and links made of rods on a cubic grid. Each loop is a line such as
 // `ring at 0,0,0: x+3 y+2 x-3 y-2`.
 data Options {
   file: cli.FileOrDash?,  // the model to read, or else standard input
+  rounds: Size = 200,     // how many times to loosen the model and pull it tight again
+  seed: Int = 1,          // another seed tries other moves
 }
 
 Options is cli.Cli { file as "FILE" }
@@ -25,7 +28,8 @@ fn main() -> u8 {
   input = read_input(options.file) catch e { return report_error(2, "{e}") }
   text = input.utf8() else return report_error(1, "the input isn't UTF-8 text")
   original = notation.read_model(text) catch e { return report_error(1, "{e}") }
-  for line in notation.write_model(original) { Console.print(line) }
+  tight = search.tighten(original, options.rounds, options.seed)
+  for line in notation.write_model(tight) { Console.print(line) }
 
   0
 }

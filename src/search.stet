@@ -1,0 +1,116 @@
+// Looks for a shorter model. This only proposes moves, and `Tangle.push` decides which are safe.
+import random
+import ./gaps { close_gaps }
+import ./grid { Direction, Point, Rod }
+import ./model { Model }
+import ./tangle { Tangle }
+
+// How many moves each stage of a round tries, for each unit of the model's length.
+const shakes_per_unit = 1000
+const straightenings_per_unit = 200
+
+// The chance that a move which adds length is tried, at the start of a round. Above about 0.046,
+// loops grow faster than they shrink.
+const loosening_chance = 0.06
+
+// A knot that's simply pulled tight usually jams, so each round loosens it and pulls it tight
+// again. The same seed always gives the same result.
+pub fn tighten(original: Model, rounds: Size, seed: Int) -> Model {
+  claim result.length() <= original.length()
+
+  var best = copy original
+  var search = Search { tangle: Tangle.of(close_gaps(original)), rng: random.new(seed) }
+  for round in 0..=rounds {
+    if round > 0 { search.shake() }
+    search.pull_tight()
+    search.straighten()
+
+    candidate = close_gaps(search.tangle.to_model())
+    if (candidate.length(), candidate.rod_count()) < (best.length(), best.rod_count()) {
+      best = candidate
+    }
+
+    if best.loops.all(ring => ring.length() == 4) { break }
+  }
+
+  best
+}
+
+type Search { tangle: Tangle, rng: random.Rng }
+
+fn Search.random_point(edit self) -> Point {
+  @tangle.joints.key_at(@rng.below(@tangle.joints.size))
+}
+
+// The directions of the steps into and out of a point.
+fn Search.steps_at(self, point: Point) -> (Direction, Direction) {
+  joint = @tangle.joints[point]
+  (
+    Rod { from: joint.previous, to: point }.direction(),
+    Rod { from: point, to: joint.next }.direction(),
+  )
+}
+
+// Makes random moves, and allows fewer and fewer of those that add length (simulated annealing).
+fn Search.shake(edit self) {
+  tries = shakes_per_unit * @tangle.joints.size
+  for left in reverse 0..tries {
+    from = @random_point()
+    direction = Direction.all[@rng.below(Direction.all.size)]
+    if @rng.chance(loosening_chance * F64(left) / F64(tries)) or not @adds_length(from, direction) {
+      _ = @tangle.push(from, direction)
+    }
+  }
+}
+
+fn Search.adds_length(self, from: Point, direction: Direction) -> Bool {
+  joint = @tangle.joints[from]
+  joint.previous != from.moved(direction)
+    and @tangle.joints[joint.next].next != joint.next.moved(direction)
+}
+
+// Slides every corner along its loop, until that stops making the model shorter.
+fn Search.pull_tight(edit self) {
+  loop {
+    points = @tangle.joints.keys()
+    for point in points {
+      if @tangle.joints.has(point) { @slide(point) }
+    }
+
+    if @tangle.joints.size == points.size { return }
+  }
+}
+
+// Pushes step after step back the way that the strand came into `start`, like closing a zipper.
+// That shortens the loop if it gets as far as a step that goes that way.
+fn Search.slide(edit self, start: Point) {
+  back = @steps_at(start).0.opposite()
+  var point = start
+  while @tangle.joints.get(point)?.next is some(next) and @tangle.push(point, back) { point = next }
+}
+
+// Flips corners to line steps up into fewer, longer rods. At first a few flips may add rods.
+fn Search.straighten(edit self) {
+  tries = straightenings_per_unit * @tangle.joints.size
+  for left in reverse 0..tries {
+    corner = @random_point()
+    (arriving, leaving) = @steps_at(corner)
+    if arriving == leaving { continue }
+
+    joint = @tangle.joints[corner]
+    (before, after) = (@steps_at(joint.previous).0, @steps_at(joint.next).1)
+    added = turns([before, leaving, arriving, after]) - turns([before, arriving, leaving, after])
+    if added <= 0 or @rng.chance((0.3 * F64(left) / F64(tries)).powi(added)) {
+      _ = @tangle.push(corner, arriving.opposite())
+    }
+  }
+}
+
+fn turns(steps: [Direction]) -> Int {
+  var count = 0
+  for i in 1..steps.size {
+    if steps[i] != steps[i - 1] { count += 1 }
+  }
+
+  count
+}

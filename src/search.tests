@@ -1,0 +1,38 @@
+import ./braids { Braid, closure }
+import ./invariants { Invariants }
+import ./notation { read_model }
+import ./projection { clearest }
+
+fn size_after(braid: Braid, rounds: Size) -> (i128, Int) {
+  tight = tighten(closure(braid), rounds, seed: 1)
+  (tight.length(), tight.rod_count())
+}
+
+test "small knots and links reach the fewest known units and rods" {
+  expect size_after(braids.hopf_link, 10) == (16, 8)
+  expect size_after(braids.trefoil, 20) == (24, 12)
+  expect size_after(braids.figure_eight, 40) == (30, 14)
+}
+
+test "a tangled loop that isn't a knot becomes a unit square" {
+  expect size_after([1, 2, 1, -2, -1, 3, -2, 1, 2], 40) == (4, 4)
+}
+
+test "with no rounds, slack is still pulled out" {
+  staircase = read_model("x+5 y+1 z+2 x-1 y+3 x-2 z+4 y+2 x-2 y-6 z-6")
+  expect tighten(staircase, 0, seed: 1).length() == 4
+}
+
+test "a model that can't be improved comes back as it was" {
+  rings = read_model("a at 5,5,5: x+2 y+2 x-2 y-2\nb at 6,6,4: z+2 y+2 z-2 y-2")
+  expect tighten(rings, 3, seed: 1) == rings
+}
+
+type ShortBraid = Braid where it.size <= 5
+
+test "tightening keeps the loops and their invariants" (braid: ShortBraid, seed: Int) {
+  original = closure(braid)
+  tight = tighten(original, 1, seed)
+  expect tight.loops.map(ring => ring.name) == original.loops.map(ring => ring.name)
+  expect Invariants.of(clearest(tight)) == Invariants.of(clearest(original))
+}
