@@ -1,0 +1,98 @@
+// What the invariants show about a model, in a table and in words.
+import big { Nat }
+import unicode
+import ./grid { Rod }
+import ./invariants { Colorings, Invariants }
+import ./model { Loop, Model }
+
+table Verdict | wording: Str {
+  unknotted   | "is unknotted: it has been reduced to a simple square."
+  knotted     | "is knotted: an unknotted loop has only 3 colorings."
+  undecided   | "is undecided: it didn't become a square, and its colorings show no knot."
+}
+
+fn judge(ring: Loop, colorings: Colorings) -> Verdict {
+  // A loop is called unknotted only when it has been reduced to a simple square.
+  claim (result == :unknotted) == is_square(ring)
+  claim (result == :knotted) == (not is_square(ring) and colorings.exponent > 1)
+
+  if ring.rods is [first, second, _, _] and first.length() == second.length() { return :unknotted }
+  if colorings.exponent > 1 { :knotted } else { :undecided }
+}
+
+spec fn is_square(ring: Loop) -> Bool {
+  ring.rods is [a, b, c, d]
+    and a.axis() != b.axis()
+    and c.direction() == a.direction().opposite()
+    and d.direction() == b.direction().opposite()
+    and every side in [b, c, d] { span(side) == span(a) }
+}
+
+spec fn span(rod: Rod) -> Int {
+  (rod.to.x - rod.from.x).abs() + (rod.to.y - rod.from.y).abs() + (rod.to.z - rod.from.z).abs()
+}
+
+// The invariants have to be those of this model.
+pub fn conclusions(model: Model, found: Invariants) -> List<Text> {
+  var lines = List<Text>()
+  for i, ring in model.loops {
+    lines.push("{ring.name} {judge(ring, found.loop_colorings[i]).wording}")
+  }
+
+  for pair in found.linking_numbers.keys().sorted() {
+    lines.push("{pair_name(model, pair)} are linked: loops that come apart have linking number 0.")
+  }
+
+  if model.loops.size > 1 and found.linking_numbers.is_empty() {
+    // Loops that lie apart are colored independently, so their counts multiply.
+    if_apart = Colorings { exponent: found.loop_colorings.sum(each => each.exponent) }
+    lines.push(
+      if found.model_colorings == if_apart {
+        "Neither count shows a link, which doesn't prove that the loops come apart."
+      } else {
+        "The loops are linked: if they all came apart, they would have {count(if_apart)} colorings."
+      }
+    )
+  }
+
+  lines
+}
+
+pub fn comparison(model: Model, before: Invariants, after: Invariants) -> Text {
+  var rows: List<List<Text>> = [["", "before", "after"]]
+  for i, ring in model.loops {
+    rows.push([
+      "colorings of {ring.name}",
+      count(before.loop_colorings[i]),
+      count(after.loop_colorings[i]),
+    ])
+  }
+
+  if model.loops.size > 1 {
+    rows.push([
+      "colorings of all loops together",
+      count(before.model_colorings),
+      count(after.model_colorings),
+    ])
+  }
+
+  linked = before.linking_numbers.keys() + after.linking_numbers.keys()
+  pairs = Set.of(linked).keys().sorted()
+  for pair in pairs {
+    (was, now) = (before.linking_numbers.get(pair) else 0, after.linking_numbers.get(pair) else 0)
+    rows.push(["linking number of {pair_name(model, pair)}", "{was}", "{now}"])
+  }
+
+  if pairs.size < model.loops.size * (model.loops.size - 1) / 2 {
+    rest = if pairs.is_empty() { "every pair" } else { "all other pairs" }
+    rows.push(["linking number of {rest}", "0", "0"])
+  }
+
+  unicode.format_table(rows, [:left, :right, :right])
+}
+
+fn pair_name(model: Model, pair: (Int, Int)) -> Text {
+  "{model.loops[pair.0].name} and {model.loops[pair.1].name}"
+}
+
+fn count(colorings: Colorings) -> Text { Nat.from_u64(3).pow(colorings.exponent).decimal() }
