@@ -2,6 +2,7 @@ import cli
 import io
 import system
 import ./notation
+import ./report { Report }
 import ./search
 
 // Shortens knots and links made of rods on a cubic grid. Each loop is a line such as
@@ -10,6 +11,7 @@ data Options {
   file: cli.FileOrDash?,  // the model to read, or else standard input
   rounds: Size = 200,     // how many times to loosen the model and pull it tight again
   seed: Int = 1,          // another seed tries other moves
+  steps: Bool,            // print only the tightened steps, which can be read back in
 }
 
 Options is cli.Cli { file as "FILE" }
@@ -29,7 +31,9 @@ fn main() -> u8 {
   text = input.utf8() else return report_error(1, "the input isn't UTF-8 text")
   original = notation.read_model(text) catch e { return report_error(1, "{e}") }
   tight = search.tighten(original, options.rounds, options.seed)
-  for line in notation.write_model(tight) { Console.print(line) }
+  report = Report(original, tight)
+  lines = if options.steps { report.steps() } else { report.lines() }
+  for line in lines { Console.print(line) }
 
   0
 }

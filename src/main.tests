@@ -1,6 +1,9 @@
 // These tests run the real main on a simulated machine.
 import server/scenarios { CommandResult, run_command, start_command, write_file }
 
+const two_rings: Str = embed "../examples/two-rings.txt"
+const two_rings_report: Str = embed "../test/two-rings.out"
+
 fn with_tool(scene: fn()) {
   scenarios.run(main, autostart: false, files: [("oblong", "x+3 y+2 x-3 y-2\n")], scene)
 }
@@ -11,6 +14,20 @@ test "reads a file or standard input" with scenarios {
     expect expected.exit_code == 0 and expected.stdout.contains("loop at 0,0,0: ")
     expect run_command("", input: "x+3 y+2 x-3 y-2") == expected
     expect run_command("-", input: "x+3 y+2 x-3 y-2") == expected
+  })
+}
+
+test "the whole report on two linked rings" with scenarios {
+  with_tool(() => {
+    expect run_command("--rounds 2", input: two_rings) == CommandResult { stdout: two_rings_report }
+  })
+}
+
+test "--steps prints a model that can be read back in" with scenarios {
+  with_tool(() => {
+    square = CommandResult { stdout: "loop at 0,0,0: x+1 y+1 x-1 y-1\n" }
+    expect run_command("--steps oblong") == square
+    expect run_command("--steps", input: square.stdout) == square
   })
 }
 
@@ -25,6 +42,7 @@ test "a bad model exits with 1, and a bad command line with 2" with scenarios {
     expect run_command("x")
       == CommandResult { exit_code: 2, stderr: "tighten: \"x\": no such file or folder\n" }
     expect run_command("--nonsense").exit_code == 2
+    expect run_command("--rounds -1 oblong").exit_code == 2
     expect run_command("--help").stdout.contains("usage")
   })
 }

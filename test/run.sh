@@ -20,7 +20,7 @@ expect_text() {
 
 echo 'x+1 y+1 x-1 y-1' > in
 echo 'loop at 0,0,0: x+1 y+1 x-1 y-1' > expected
-expect_exit 0 "$PROGRAM" in
+expect_exit 0 "$PROGRAM" --steps in
 diff expected out
 
 expect_exit 2 "$PROGRAM" missing

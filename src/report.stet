@@ -1,0 +1,118 @@
+// The report on a tightened model: the evidence, the building instructions and the diagram.
+import unicode
+import ./diagram
+import ./evidence
+import ./invariants { Invariants }
+import ./model { Loop, Model }
+import ./notation
+import ./projection { Projection, RodId, clearest }
+
+type Study { model: Model, seen: Projection, invariants: Invariants }
+
+fn Study.of(take model: Model) -> Study {
+  seen = clearest(model)
+  invariants = Invariants.of(seen)
+  Study { model, seen, invariants }
+}
+
+pub type Report { before: Study, after: Study }
+  // Linking numbers and coloring counts are exactly the same before and after.
+  claim @before.invariants == @after.invariants
+
+// Works out each model's invariants from scratch, as a check on the moves between them.
+pub fn Report.new(take original: Model, take tightened: Model) -> Report {
+  (before, after) = (Study.of(original), Study.of(tightened))
+  if before.invariants != after.invariants { panic("tightening changed an invariant") }
+  Report { before, after }
+}
+
+// The tightened model, in the form that the command reads.
+pub fn Report.steps(self) -> List<Text> { notation.write_model(@after.model) }
+
+pub fn Report.lines(self) -> List<Text> {
+  Study { model, seen, invariants } = @after
+  var lines: List<Text> = ["Before: {@before.summary()}", "After:  {@after.summary()}"]
+  add_section(
+    edit lines,
+    "Evidence",
+    lines_of(evidence.comparison(model, @before.invariants, invariants)),
+  )
+  add_section(edit lines, "Conclusions", evidence.conclusions(model, invariants))
+  add_section(edit lines, "Steps", @steps())
+  add_section(edit lines, "Parts", parts(model))
+  for ring in model.loops {
+    add_section(
+      edit lines,
+      "To build {ring.name}, start at {ring.rods[0].from}",
+      instructions(ring),
+    )
+  }
+
+  add_section(edit lines, "Diagram", legend(seen) + diagram.draw(model, seen))
+  if not seen.crossings.is_empty() {
+    add_section(edit lines, "Crossings", crossing_table(model, seen))
+  }
+
+  lines
+}
+
+fn add_section(edit lines: List<Text>, title: Str, body: [Text]) {
+  lines.append(["", title])
+  for line in body {
+    lines.push(if line.is_empty() { "" } else { "  {line}" })
+  }
+}
+
+fn lines_of(text: Str) -> List<Text> { text.lines().map(line => "{line}") }
+
+fn Study.summary(self) -> Text {
+  crossings = @seen.crossings.size.with_noun("crossing")
+  "{@model.length().text().with_commas()} units, {@model.rod_count().with_noun("rod")}, {crossings}"
+}
+
+fn parts(model: Model) -> List<Text> {
+  var counts = Map<Int, Int>()
+  for ring in model.loops {
+    for rod in ring.rods { counts.increment(rod.length()) }
+  }
+
+  var lines =
+    counts.keys().sorted().map(length => "{counts[length].with_noun("rod")} of length {length}")
+  lines.push(model.rod_count().with_noun("right-angle connector"))
+  lines
+}
+
+fn instructions(ring: Loop) -> List<Text> {
+  var rows: List<List<Text>> = [["rod", "direction", "length", "ends at"]]
+  for index, rod in ring.rods {
+    rows.push(["{index + 1}", rod.direction().label, "{rod.length()}", "{rod.to}"])
+  }
+
+  lines_of(unicode.format_table(rows, [:right, :left, :right, :left]))
+}
+
+fn legend(seen: Projection) -> List<Text> {
+  (right, up, away) = (seen.view.right.label, seen.view.up.label, seen.view.away.label)
+  [
+    "{right} is to the right, {up} is up, and {away} goes into the page, up the / lines.",
+    "o is a connector and * is a loop's start. The unbroken line is in front.",
+    "",
+  ]
+}
+
+fn crossing_table(model: Model, seen: Projection) -> List<Text> {
+  var rows: List<List<Text>> = [["crossing", "sign", "over", "under"]]
+  for index, crossing in seen.crossings {
+    sign = if crossing.sign > 0 { "+" } else { "-" }
+    rows.push([
+      "{index + 1}",
+      sign,
+      rod_name(model, crossing.over),
+      rod_name(model, crossing.under),
+    ])
+  }
+
+  lines_of(unicode.format_table(rows, [:right, :left, :left, :left]))
+}
+
+fn rod_name(model: Model, id: RodId) -> Text { "{model.loops[id.ring].name} rod {id.rod + 1}" }
