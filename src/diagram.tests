@@ -1,11 +1,18 @@
 import ./braids { Braid, closure }
+import ./model { Model }
 import ./notation { read_model }
-import ./projection { project }
+import ./projection { Projection, project }
 import ./view { views }
+
+fn drawn(model: Model, seen: Projection) -> List<Text> {
+  var lines = List<Text>()
+  draw(model, seen, line => lines.push(line))
+  lines
+}
 
 test "two linked rings" {
   rings = read_model("a: x+2 y+2 x-2 y-2\nb at 1,1,-1: z+2 y+2 z-2 y-2")
-  expect draw(rings, project(rings, views[0])) == [
+  expect drawn(rings, project(rings, views[0])) == [
     "            o",
     "          / │",
     "        /   │",
@@ -50,7 +57,7 @@ fn crossings_in(picture: [List<Char>]) -> List<(Int, Bool)> {
 test "the picture shows every connector, and just the recorded crossings" (braid: Braid, pick: u8) {
   model = closure(braid)
   seen = project(model, views[Int(pick) % views.size])
-  picture = draw(model, seen).map(line => line.cut_text("   * loop").0.char_list())
+  picture = drawn(model, seen).map(line => line.cut_text("   * loop").0.char_list())
   expect picture.sum(row => row.count(cell => cell is 'o' | '*')) == model.rod_count()
   expect crossings_in(picture) == List.filled_by(seen.crossings.size, index => {
     over = seen.crossings[index].over

@@ -32,8 +32,11 @@ fn main() -> u8 {
   original = notation.read_model(text) catch e { return report_error(1, "{e}") }
   tight = search.tighten(original, options.rounds, options.seed)
   report = Report(original, tight)
-  lines = if options.steps { report.steps() } else { report.lines() }
-  for line in lines { Console.print(line) }
+  if options.steps {
+    for line in report.steps() { Console.print(line) }
+  } else {
+    report.write(line => Console.print(line))
+  }
 
   0
 }

@@ -29,38 +29,35 @@ pub fn Report.new(take original: Model, take tightened: Model) -> Report {
 // The tightened model, in the form that the command reads.
 pub fn Report.steps(self) -> List<Text> { notation.write_model(@after.model) }
 
-pub fn Report.lines(self) -> List<Text> {
+pub fn Report.write(self, print: fn(Str)) {
   Study { model, seen, invariants } = @after
-  var lines: List<Text> = ["Before: {@before.summary()}", "After:  {@after.summary()}"]
-  add_section(
-    edit lines,
-    "Evidence",
-    lines_of(evidence.comparison(model, @before.invariants, invariants)),
-  )
-  add_section(edit lines, "Conclusions", evidence.conclusions(model, invariants))
-  add_section(edit lines, "Steps", @steps())
-  add_section(edit lines, "Parts", parts(model))
+  print("Before: {@before.summary()}")
+  print("After:  {@after.summary()}")
+
+  comparison = evidence.comparison(model, @before.invariants, invariants)
+  write_section("Evidence", lines_of(comparison), print)
+  write_section("Conclusions", evidence.conclusions(model, invariants), print)
+  write_section("Steps", @steps(), print)
+  write_section("Parts", parts(model), print)
   for ring in model.loops {
-    add_section(
-      edit lines,
-      "To build {ring.name}, start at {ring.rods[0].from}",
-      instructions(ring),
-    )
+    write_section("To build {ring.name}, start at {ring.rods[0].from}", instructions(ring), print)
   }
 
-  add_section(edit lines, "Diagram", legend(seen) + diagram.draw(model, seen))
+  write_section("Diagram", legend(seen), print)
+  diagram.draw(model, seen, line => print(indented(line)))
   if not seen.crossings.is_empty() {
-    add_section(edit lines, "Crossings", crossing_table(model, seen))
+    write_section("Crossings", crossing_table(model, seen), print)
   }
-
-  lines
 }
 
-fn add_section(edit lines: List<Text>, title: Str, body: [Text]) {
-  lines.append(["", title])
-  for line in body {
-    lines.push(if line.is_empty() { "" } else { "  {line}" })
-  }
+fn write_section(title: Str, body: [Text], print: fn(Str)) {
+  print("")
+  print(title)
+  for line in body { print(indented(line)) }
+}
+
+fn indented(line: Str) -> Text {
+  if line.is_empty() { "" } else { "  {line}" }
 }
 
 fn lines_of(text: Str) -> List<Text> { text.lines().map(line => "{line}") }

@@ -5,7 +5,7 @@ import ./braids { closure }
 test "no report is made on a model whose knot has changed" {
   sim.allow_panics(1)
   expect tasks.isolated(
-    () => Report(closure(braids.trefoil), closure([1])).lines()
+    () => Report(closure(braids.trefoil), closure([1])).steps()
   ) fails tasks.StopReport { .. }
 }
 
