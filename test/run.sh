@@ -18,10 +18,19 @@ expect_text() {
   grep -qF -- "$2" "$1" || { echo "expected '$2' in $1, but got: $(cat "$1")"; exit 1; }
 }
 
-echo 'x+1 y+1 x-1 y-1' > in
-echo 'loop at 0,0,0: x+1 y+1 x-1 y-1' > expected
-expect_exit 0 "$PROGRAM" --steps in
-diff expected out
+examples=$(dirname "$0")/../examples
+
+expect_exit 0 "$PROGRAM" "$examples/trefoil.txt"
+expect_text out 'After:  24 units, 12 rods'
+expect_text out 'trefoil is knotted'
+
+expect_exit 0 "$PROGRAM" "$examples/borromean-rings.txt"
+expect_text out 'After:  36 units, 12 rods'
+expect_text out 'The loops are linked'
+
+echo 'x+2 y+1 x-1 y-2 x-1 y+1' > in
+expect_exit 1 "$PROGRAM" in
+expect_text err 'loop touches itself at 1,0,0'
 
 expect_exit 2 "$PROGRAM" missing
 expect_text err 'no such file or folder'
