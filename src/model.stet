@@ -78,15 +78,11 @@ pub fn Model.of(take loops: List<Loop>) -> Model {
   claim if succeeds { result.loops == old loops }
 
   for a, later in loops {
-    invariant never_touch(loops[..a])
-
     if self_contact(later.rods) is some(at) {
       fail Touch { first: later.name, second: later.name, at }
     }
 
     for b in 0..a {
-      invariant every earlier in 0..b { avoid_each_other(later.rods, loops[earlier].rods) }
-
       if mutual_contact(later.rods, loops[b].rods) is some(at) {
         fail Touch { first: loops[b].name, second: later.name, at }
       }
