@@ -7,7 +7,7 @@ import ./model { Loop, Model }
 
 table Verdict | wording: Str {
   unknotted   | "is unknotted: it has been reduced to a simple square."
-  knotted     | "is knotted: an unknotted loop has only 3 colorings."
+  knotted     | "is knotted: it has more than the 3 colorings of a plain ring."
   undecided   | "is undecided: it didn't become a square, and its colorings show no knot."
 }
 
