@@ -14,3 +14,16 @@
 4. Linking numbers and coloring counts are exact, and the same before and after.
 5. A loop is called unknotted only when it has been reduced to a simple square.
 6. The printed model is never longer than the one that came in.
+
+## Other rules
+- "Shorter" means fewer units over all the loops, and then fewer rods. So a shorter model may have
+  more rods, and one of its loops may have grown.
+- The same model, rounds and seed always give the same report.
+- Loops keep their names, order, direction of travel and handedness, but not their positions or
+  starting points. A model that isn't improved stays where it was.
+- Steps that carry straight on are one rod. A step that doubles back counts as touching.
+- The first loop may go without a heading, and is then named `loop`. Two loops can't share a name.
+- Coordinates have to stay within 10^18 of 0, so that their differences fit in 64 bits.
+- Coloring counts include the three colorings that use a single color.
+- The crossings are those of the clearest of twelve views along the axes, so there may be more than
+  the knot's least possible number.
