@@ -34,6 +34,13 @@ spec fn span(rod: Rod) -> Int {
 
 // The invariants have to be those of this model.
 pub fn conclusions(model: Model, found: Invariants) -> List<Text> {
+  // Each loop has a line, whose verdict rests on that loop's own shape and colorings.
+  claim result.size >= model.loops.size
+  claim every i, ring in model.loops {
+    found.loop_colorings.get(i) is some(own)
+      and result[i] == "{ring.name} {judge(ring, own).wording}"
+  }
+
   var lines = List<Text>()
   for i, ring in model.loops {
     lines.push("{ring.name} {judge(ring, found.loop_colorings[i]).wording}")

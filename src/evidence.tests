@@ -2,6 +2,13 @@ import ./braids { closure }
 import ./notation { read_model }
 import ./projection { clearest }
 
+const trefoil: Str = embed "../examples/trefoil.txt"
+const distant_borromean_rings = """
+  red at 94,-3,0: x+12 y+6 x-12 y-6
+  green at 100,-6,-3: y+12 z+6 y-12 z-6
+  blue at 97,0,-6: z+12 x+6 z-12 x-6
+  """
+
 fn verdicts(model: Model) -> List<Text> {
   conclusions(model, Invariants.of(clearest(model))).map(line => "{line.cut(':').0}")
 }
@@ -15,6 +22,25 @@ test "only a square is called unknotted" {
 test "colorings show that a trefoil is knotted, and can't decide a figure eight" {
   expect verdicts(closure(braids.trefoil)) == ["loop1 is knotted"]
   expect verdicts(closure(braids.figure_eight)) == ["loop1 is undecided"]
+}
+
+test "each loop is judged by its own colorings" {
+  rings = ["red", "green", "blue"].map(name => "{name} is undecided")
+  expect verdicts(read_model("{trefoil}{distant_borromean_rings}"))
+    == ["trefoil is knotted"] + rings + ["The loops are linked"]
+  expect verdicts(read_model("{distant_borromean_rings}\n{trefoil}"))
+    == rings + ["trefoil is knotted", "The loops are linked"]
+}
+
+test "a link that only colorings show is compared with the product of its loops' counts" {
+  model = read_model("{trefoil}{distant_borromean_rings}")
+  expect conclusions(model, Invariants.of(clearest(model))).last()
+    == "The loops are linked: if they all came apart, they would have {9 * 3 * 3 * 3} colorings."
+}
+
+test "only the neighbors in a chain are called linked" {
+  expect verdicts(closure([3, 3, -2, -2, 1, 1]))[4..]
+    == ["loop1 and loop2 are linked", "loop2 and loop3 are linked", "loop3 and loop4 are linked"]
 }
 
 test "a link shows in its linking number, or else in its colorings" {
@@ -39,6 +65,42 @@ test "the table shows each side's own numbers" {
     "linking number of loop2 and loop3      -1      0",
     "linking number of all other pairs       0      0",
   ]
+}
+
+test "every cell of the table comes from its own loop or pair, and its own side" {
+  before = Invariants {
+    linking_numbers: Map.of_pairs([((1, 2), -4), ((0, 1), 1)]),
+    loop_colorings: [1, 2, 3].map(exponent => Colorings { exponent }),
+    model_colorings: Colorings { exponent: 7 },
+  }
+
+  after = Invariants {
+    linking_numbers: Map.of_pairs([((0, 2), 2), ((1, 2), 5)]),
+    loop_colorings: [4, 5, 6].map(exponent => Colorings { exponent }),
+    model_colorings: Colorings { exponent: 8 },
+  }
+
+  expect comparison(closure([2, 2]), before, after).lines() == [
+    "                                   before  after",
+    "colorings of loop1                      3     81",
+    "colorings of loop2                      9    243",
+    "colorings of loop3                     27    729",
+    "colorings of all loops together      2187   6561",
+    "linking number of loop1 and loop2       1      0",
+    "linking number of loop1 and loop3       0      2",
+    "linking number of loop2 and loop3      -4      5",
+  ]
+}
+
+fn table_rows(model: Model) -> List<Text> {
+  found = Invariants.of(clearest(model))
+  comparison(model, found, found).lines()[1..].map(line => line.words().list().join(" "))
+}
+
+test "the table has rows about pairs only if there are several loops" {
+  expect table_rows(closure(braids.trefoil)) == ["colorings of loop1 9 9"]
+  expect table_rows(closure([1, -1]))[2..]
+    == ["colorings of all loops together 9 9", "linking number of every pair 0 0"]
 }
 
 test "a count too large for 64 bits is still exact" {
