@@ -1,6 +1,7 @@
 // These tests run the real main on a simulated machine.
 import server/scenarios { CommandResult, run_command, start_command, write_file }
 
+const trefoil: Str = embed "../examples/trefoil.txt"
 const two_rings: Str = embed "../examples/two-rings.txt"
 const two_rings_report: Str = embed "../test/two-rings.out"
 
@@ -28,6 +29,15 @@ test "--steps prints a model that can be read back in" with scenarios {
     square = CommandResult { stdout: "loop at 0,0,0: x+1 y+1 x-1 y-1\n" }
     expect run_command("--steps oblong") == square
     expect run_command("--steps", input: square.stdout) == square
+  })
+}
+
+test "--rounds and --seed reach the search" with scenarios {
+  (rounds, seed) = each((0, 1), (1, 2), (1, 3))
+  tight = search.tighten(notation.read_model(trefoil), rounds, seed)
+  with_tool(() => {
+    expect run_command("--steps --rounds {rounds} --seed {seed}", input: trefoil)
+      == CommandResult { stdout: "{notation.write_model(tight)[0]}\n" }
   })
 }
 

@@ -17,6 +17,8 @@ const loosening_chance = 0.06
 // again. The same seed always gives the same result.
 pub fn tighten(original: Model, rounds: Size, seed: Int) -> Model {
   claim result.length() <= original.length()
+  claim result == original
+    or (result.length(), result.rod_count()) < (original.length(), original.rod_count())
 
   var best = copy original
   var search = Search { tangle: Tangle.of(close_gaps(original)), rng: random.new(seed) }

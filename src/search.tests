@@ -2,6 +2,7 @@ import ./braids { Braid, closure }
 import ./invariants { Invariants }
 import ./notation { read_model }
 import ./projection { clearest }
+import ./vassiliev { finer_invariants }
 
 fn size_after(braid: Braid, rounds: Size) -> (i128, Int) {
   tight = tighten(closure(braid), rounds, seed: 1)
@@ -28,6 +29,20 @@ test "a model that can't be improved comes back as it was" {
   expect tighten(rings, 3, seed: 1) == rings
 }
 
+test "a loop that's already a unit square doesn't end the search for the rest" {
+  square = read_model("square at -9,-9,-9: x+1 y+1 x-1 y-1").loops
+  knot = closure(braids.trefoil).loops
+  model = Model.of(each(square + knot, knot + square))
+  expect tighten(model, 0, seed: 1).length() > 4 + 24
+  expect tighten(model, 20, seed: 1).length() == 4 + 24
+}
+
+test "the seed decides the result" {
+  knot = closure(braids.figure_eight)
+  expect tighten(knot, 2, seed: 5) == tighten(knot, 2, seed: 5)
+  expect tighten(knot, 2, seed: 5) != tighten(knot, 2, seed: 6)
+}
+
 type ShortBraid = Braid where it.size <= 5
 
 test "tightening keeps the loops and their invariants" (braid: ShortBraid, seed: Int) {
@@ -35,4 +50,11 @@ test "tightening keeps the loops and their invariants" (braid: ShortBraid, seed:
   tight = tighten(original, 1, seed)
   expect tight.loops.map(ring => ring.name) == original.loops.map(ring => ring.name)
   expect Invariants.of(clearest(tight)) == Invariants.of(clearest(original))
+  expect tight.loops.map(finer_invariants) == original.loops.map(finer_invariants)
+}
+
+test "tightening keeps what colorings can't see: handedness, and knots that have just 3" {
+  original = closure(each(braids.trefoil, [-1, -1, -1], braids.figure_eight, [1, 1, 1, 1, 1]))
+  expect finer_invariants(tighten(original, 3, seed: 1).loops[0])
+    == finer_invariants(original.loops[0])
 }
