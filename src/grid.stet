@@ -41,6 +41,11 @@ pub fn Point.along(self, axis: Axis) -> Int {
 pub fn Point.toward(self, direction: Direction) -> Int { direction.sign * @along(direction.axis) }
 
 pub fn Point.moved(self, direction: Direction, distance: Int = 1) -> Point {
+  claim every axis: Axis {
+    result.along(axis) - @along(axis)
+      == if axis == direction.axis { direction.sign * distance } else { 0 }
+  }
+
   match direction {
     :east => Point { ..self, x: @x + distance }
     :west => Point { ..self, x: @x - distance }
@@ -75,6 +80,15 @@ pub fn Rod.direction(self) -> Direction {
 pub fn Rod.low(self, axis: Axis) -> Int { min(@from.along(axis), @to.along(axis)) }
 pub fn Rod.high(self, axis: Axis) -> Int { max(@from.along(axis), @to.along(axis)) }
 pub fn Rod.length(self) -> Int { @high(@axis()) - @low(@axis()) }
+
+// The building instructions give just these two things about a rod.
+pub proof fn direction_and_length_describe(rod: Rod) {
+  require rod.is_straight()
+
+  claim if rod.length() returns length {
+    length > 0 and rod.from.moved(rod.direction(), length) == rod.to
+  }
+}
 
 pub spec fn is_between(value: Int, one: Int, other: Int) -> Bool {
   one <= value <= other or other <= value <= one

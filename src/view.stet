@@ -3,10 +3,21 @@
 // Seen straight down an axis, rods hide each other. So a view is tilted very slightly, which shifts
 // what's deeper up and to the right. The shift is less than any distance on the grid, so depth only
 // breaks ties, and places on the page can be compared exactly, as pairs of whole numbers.
-import ./grid { Direction, Point, Rod, is_between }
+import ./grid { Axis, Direction, Point, Rod, is_between }
 
 // The directions that point right and up on the page, and into it.
 pub data View { right: Direction, up: Direction, away: Direction }
+  where is_true_to_life(right, up, away)
+
+// Whether right × up points out of the page. A mirror image would have all its signs wrong.
+fn is_true_to_life(right: Direction, up: Direction, away: Direction) -> Bool {
+  signs = right.sign * up.sign * away.sign
+  match (right.axis, up.axis, away.axis) {
+    (:x, :y, :z) | (:y, :z, :x) | (:z, :x, :y) => signs == -1
+    (:y, :x, :z) | (:z, :y, :x) | (:x, :z, :y) => signs == 1
+    else => false
+  }
+}
 
 // Each axis with each of its four tilts. The view from behind has the same crossings.
 pub const views: List<View> = [
@@ -41,25 +52,26 @@ pub fn crossing_spot(level: Rod, upright: Rod) -> Spot? {
 
 // Whether a rod covers (across, up) on a real page, where a grid unit is `scale` long and each unit
 // of depth shifts a point by 1 both ways.
-spec fn covers(rod: Rod, scale: Int, across: Int, up: Int) -> Bool {
+pub spec fn covers(rod: Rod, scale: Int, across: Int, up: Int) -> Bool {
   is_between(across, scale * rod.from.x + rod.from.z, scale * rod.to.x + rod.to.z)
     and is_between(up, scale * rod.from.y + rod.from.z, scale * rod.to.y + rod.to.z)
     and (rod.from.z == rod.to.z or across - scale * rod.from.x == up - scale * rod.from.y)
 }
 
-spec fn is_drawn_at(point: Point, scale: Int, across: Int, up: Int) -> Bool {
+pub spec fn is_drawn_at(point: Point, scale: Int, across: Int, up: Int) -> Bool {
   across == scale * point.x + point.z and up == scale * point.y + point.z
 }
 
-spec fn is_shallower_than(rod: Rod, scale: Int) -> Bool {
-  0 <= rod.from.z < scale and 0 <= rod.to.z < scale
+// Whether every difference in depth between the two rods is less than the scale.
+pub spec fn is_slight_tilt(a: Rod, b: Rod, scale: Int) -> Bool {
+  a.high(:z) - b.low(:z) < scale and b.high(:z) - a.low(:z) < scale
 }
 
 // At any scale above the model's depth, two rods that don't touch meet on the page exactly where
 // `crossing_spot` says. That's always at a right angle, and never at a rod's end.
 pub proof fn every_view_is_clean(a: Rod, b: Rod, scale: Int, across: Int, up: Int) {
   require a.is_straight(), b.is_straight(), a.contact(b) is none
-  require is_shallower_than(a, scale), is_shallower_than(b, scale)
+  require is_slight_tilt(a, b, scale)
   require not (a.axis() == :y and b.axis() == :x)  // That case is this one with a and b swapped.
 
   claim (covers(a, scale, across, up) and covers(b, scale, across, up))
@@ -71,4 +83,13 @@ pub proof fn every_view_is_clean(a: Rod, b: Rod, scale: Int, across: Int, up: In
   claim if covers(a, scale, across, up) and covers(b, scale, across, up) {
     every end in [a.from, a.to, b.from, b.to] { not is_drawn_at(end, scale, across, up) }
   }
+}
+
+// Two rods that a connector joins meet on the page only at that connector.
+pub proof fn every_corner_is_clean(a: Rod, b: Rod, scale: Int, across: Int, up: Int) {
+  require a.is_straight(), b.is_straight(), a.to == b.from, a.axis() != b.axis()
+  require is_slight_tilt(a, b, scale)
+
+  claim (covers(a, scale, across, up) and covers(b, scale, across, up))
+    == is_drawn_at(a.to, scale, across, up)
 }
