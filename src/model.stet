@@ -5,7 +5,7 @@ import ./grid { Point, Rod, lies_on }
 pub data Loop { name: Text, rods: List<Rod> }
   where rods.size >= 4 and every i in 0..rods.size { joins(rods[i], rods[following(i, rods.size)]) }
 
-fn following(index: Size, count: Size) -> Int {
+pub fn following(index: Size, count: Size) -> Int {
   if index + 1 == count { 0 } else { index + 1 }
 }
 
@@ -48,7 +48,7 @@ pub type Model { pub readonly loops: List<Loop> }
   claim never_touch(@loops)
 
 // No two rods share a point, unless a connector joins them.
-spec fn never_touch(loops: [Loop]) -> Bool {
+pub spec fn never_touch(loops: [Loop]) -> Bool {
   every a in 0..loops.size {
     avoids_itself(loops[a].rods)
       and every b in 0..a { avoid_each_other(loops[a].rods, loops[b].rods) }
@@ -69,7 +69,7 @@ spec fn avoid_each_other(rods: [Rod], others: [Rod]) -> Bool {
   }
 }
 
-spec fn are_apart(rod: Rod, other: Rod) -> Bool {
+pub spec fn are_apart(rod: Rod, other: Rod) -> Bool {
   every point: Point { not (lies_on(point, rod) and lies_on(point, other)) }
 }
 

@@ -1,7 +1,9 @@
 // The crossings of a model in one view, and the order in which each loop meets them.
-import ./grid { Axis, Rod }
-import ./model { Model }
-import ./view { Spot, View, crossing_spot, views }
+part proofs/projection
+
+import ./grid { Axis, Direction, Point, Rod, lies_on }
+import ./model { Model, are_apart, following }
+import ./view { Spot, View, covers, crossing_spot, is_drawn_at, is_slight_tilt, views }
 
 // A rod's loop, and its position in that loop.
 pub data RodId { ring: Size, rod: Size }
@@ -52,13 +54,61 @@ fn progress(rod: Rod, spot: Spot) -> (Int, Int) {
   (sign * position, sign * depth)
 }
 
-// `view.every_view_is_clean` shows that no other pairs of rods can cross.
+// The rod that an id names, in the page's own axes.
+fn rod_in_view(model: Model, view: View, id: RodId) -> Rod? {
+  ring = try model.loops.get(id.ring)
+  view.of(try ring.rods.get(id.rod))
+}
+
+spec fn is_rod_of(model: Model, id: RodId) -> Bool {
+  model.loops.get(id.ring) is some(ring) and id.rod < ring.rods.size
+}
+
+// Whether the two rods do cross at that spot, with that one on top and with that sign.
+spec fn is_crossing(model: Model, view: View, crossing: Crossing) -> Bool {
+  over = rod_in_view(model, view, crossing.over) else return false
+  under = rod_in_view(model, view, crossing.under) else return false
+  (meet_at(over, under, crossing.spot) or meet_at(under, over, crossing.spot))
+    and over.from.z < under.from.z
+    and crossing.sign == turn_between(over, under)
+}
+
+spec fn meet_at(level: Rod, upright: Rod, spot: Spot) -> Bool {
+  level.axis() == :x and upright.axis() == :y and crossing_spot(level, upright) == spot
+}
+
+// The cross product of the rods' directions on the page: 1 for a left turn, and -1 for a right.
+spec fn turn_between(a: Rod, b: Rod) -> Int { way(a, :x) * way(b, :y) - way(a, :y) * way(b, :x) }
+
+spec fn way(rod: Rod, axis: Axis) -> Int { (rod.to.along(axis) - rod.from.along(axis)).sign() }
+
+// `no_crossing_is_missed` shows that no other pairs of rods can cross.
 fn find_crossings(model: Model, view: View) -> List<Crossing> {
-  uprights = rods_along(model, view, :y)
+  claim every crossing: Crossing { result.has(crossing) == is_crossing(model, view, crossing) }
+  claim result.all_distinct(crossing => crossing)
+  claim shows_every_rod(model, view)
+
+  (levels, uprights) = (rods_along(model, view, :x), rods_along(model, view, :y))
   var crossings = List<Crossing>()
-  for (level_id, level) in rods_along(model, view, :x) {
-    for (upright_id, upright) in uprights {
+  for i, (level_id, level) in levels {
+    invariant crossings.all_distinct(crossing => crossing)
+    invariant every crossing: Crossing {
+      crossings.has(crossing)
+        == (is_crossing(model, view, crossing) and involves(crossing, levels[..i]))
+    }
+
+    for j, (upright_id, upright) in uprights {
+      invariant crossings.all_distinct(crossing => crossing)
+      invariant every crossing: Crossing {
+        crossings.has(crossing)
+          == (is_crossing(model, view, crossing)
+            and (involves(crossing, levels[..i])
+              or ([crossing.over, crossing.under].has(level_id)
+                and involves(crossing, uprights[..j]))))
+      }
+
       spot = crossing_spot(level, upright) else continue
+      proof crossing_rods_differ_in_depth(model, view, level_id, upright_id, level, upright)
       turn = level.direction().sign * upright.direction().sign
       crossings.push(
         if level.from.z < upright.from.z {
@@ -73,10 +123,22 @@ fn find_crossings(model: Model, view: View) -> List<Crossing> {
   crossings
 }
 
+spec fn shows_every_rod(model: Model, view: View) -> Bool {
+  every id: RodId {
+    if is_rod_of(model, id) { rod_in_view(model, view, id) is not none }
+  }
+}
+
 fn rods_along(model: Model, view: View, page_axis: Axis) -> List<(RodId, Rod)> {
+  claim lists_rods_before(model, view, page_axis, result, model.loops.size, 0)
+
   var found = List<(RodId, Rod)>()
   for ring_index, ring in model.loops {
+    invariant lists_rods_before(model, view, page_axis, found, ring_index, 0)
+
     for rod_index, rod in ring.rods {
+      invariant lists_rods_before(model, view, page_axis, found, ring_index, rod_index)
+
       seen = view.of(rod)
       if seen.axis() == page_axis {
         found.push((RodId { ring: ring_index, rod: rod_index }, seen))
