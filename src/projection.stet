@@ -3,7 +3,10 @@ part proofs/projection
 
 import ./grid { Axis, Direction, Point, Rod, lies_on }
 import ./model { Model, are_apart, following }
-import ./view { Spot, View, covers, crossing_spot, is_drawn_at, is_slight_tilt, views }
+import ./view {
+  Spot, View, covers, crossing_spot, every_corner_is_clean, every_view_is_clean, is_drawn_at,
+  is_slight_tilt, is_spot_at, views,
+}
 
 // A rod's loop, and its position in that loop.
 pub data RodId { ring: Size, rod: Size }
@@ -11,40 +14,132 @@ pub data RodId { ring: Size, rod: Size }
 // The sign is 1 if the lower rod passes from right to left under someone who follows the upper one.
 pub data Crossing { over: RodId, under: RodId, sign: Int, spot: Spot } where sign is -1 | 1
 
+pub fn Crossing.rod(self, is_over: Bool) -> RodId {
+  if is_over { @over } else { @under }
+}
+
 // A loop's trip over or under a crossing.
 pub data Pass { crossing: Size, is_over: Bool }
 
-pub data Projection {
+pub type Projection {
+  pub readonly view: View,
+  pub readonly crossings: List<Crossing>,  // In reading order on the page.
+  pub readonly passes: List<List<Pass>>,   // For each loop, in the order of travel.
+}
+  claim every crossing in @crossings { max(crossing.over.ring, crossing.under.ring) < @passes.size }
+  claim has_each_pass_once(@passes, @crossings)
+
+// Each crossing is passed once above and once below, by the loops that those rods belong to.
+pub spec fn has_each_pass_once(passes: [List<Pass>], crossings: [Crossing]) -> Bool {
+  every ring, trip in passes {
+    trip.all_distinct(pass => pass) and every pass: Pass {
+      trip.has(pass)
+        == (crossings.get(pass.crossing) is some(crossing)
+          and crossing.rod(pass.is_over).ring == ring)
+    }
+  }
+}
+
+// Whether this has just the model's crossings, once each, and in order along each loop.
+pub spec fn Projection.shows(self, model: Model) -> Bool {
+  shows_every_rod(model, @view)
+    and (every crossing: Crossing {
+      @crossings.has(crossing) == is_crossing(model, @view, crossing)
+    })
+    and @crossings.all_distinct(crossing => crossing)
+    and @passes.size == model.loops.size
+    and every trip in @passes { is_in_order_of_travel(model, @view, @crossings, trip) }
+}
+
+spec fn is_in_order_of_travel(
+  model: Model,
   view: View,
-  crossings: List<Crossing>,  // In reading order on the page.
-  passes: List<List<Pass>>,   // For each loop, in the order of travel.
+  crossings: [Crossing],
+  trip: [Pass],
+) -> Bool {
+  every i in 1..trip.size { comes_first(model, view, crossings, trip[i - 1], trip[i]) }
+}
+
+spec fn comes_first(model: Model, view: View, crossings: [Crossing], a: Pass, b: Pass) -> Bool {
+  (some(one), some(other)) =
+    (crossings.get(a.crossing), crossings.get(b.crossing)) else return false
+  (id, next_id) = (one.rod(a.is_over), other.rod(b.is_over))
+  id.rod < next_id.rod
+    or (id == next_id
+      and rod_in_view(model, view, id) is some(rod)
+      and reaches_first(rod, one.spot, other.spot))
+}
+
+spec fn reaches_first(rod: Rod, spot: Spot, later: Spot) -> Bool {
+  match rod.direction() {
+    :east => spot.across <= later.across
+    :west => spot.across >= later.across
+    :north => spot.up <= later.up
+    :south => spot.up >= later.up
+    :up | :down => false
+  }
 }
 
 // Returns the projection with the fewest crossings.
 pub fn clearest(model: Model) -> Projection {
+  claim result.shows(model)
+
   best = views.min_by(view => find_crossings(model, view).size) else panic("there are views")
   project(model, best)
 }
 
 pub fn project(model: Model, view: View) -> Projection {
+  claim result.view == view and result.shows(model)
+
   var crossings = find_crossings(model, view)
   crossings.sort_by(each => (-each.spot.up.0, -each.spot.up.1, each.spot.across))
+  prove every crossing: Crossing {
+    crossings.has(crossing) == is_crossing(model, view, crossing)
+  }
+
+  prove every crossing in crossings { is_crossing(model, view, crossing) }
 
   var passes = List.filled(model.loops.size, List<Pass>())
   for index, crossing in crossings {
+    invariant passes.size == model.loops.size and has_each_pass_once(passes, crossings[..index])
+
     passes[crossing.over.ring].push(Pass { crossing: index, is_over: true })
     passes[crossing.under.ring].push(Pass { crossing: index, is_over: false })
   }
 
-  for edit trip in passes {
-    trip.sort_by(pass => {
-      crossing = crossings[pass.crossing]
-      id = if pass.is_over { crossing.over } else { crossing.under }
-      (id.rod, progress(view.of(model.loops[id.ring].rods[id.rod]), crossing.spot))
-    })
+  for ring, edit trip in passes {
+    invariant has_each_pass_once(passes, crossings)
+    invariant every done in passes[..ring] { is_in_order_of_travel(model, view, crossings, done) }
+
+    sort_by_travel(model, view, crossings, edit trip)
   }
 
   Projection { view, crossings, passes }
+}
+
+fn sort_by_travel(model: Model, view: View, crossings: [Crossing], edit trip: List<Pass>) {
+  proved require every pass in trip {
+    crossings.get(pass.crossing) is some(crossing) and is_crossing(model, view, crossing)
+  }
+
+  proved require every a in trip {
+    every b in trip {
+      crossings[a.crossing].rod(a.is_over).ring == crossings[b.crossing].rod(b.is_over).ring
+    }
+  }
+
+  claim is_permutation(trip, old trip) and is_in_order_of_travel(model, view, crossings, trip)
+
+  trip.sort_by(pass => travel_key(model, view, crossings, pass))
+  prove every i in 1..trip.size { comes_first(model, view, crossings, trip[i - 1], trip[i]) } by {
+    keys_rise_along_loop(model, view, crossings, trip[i - 1], trip[i])
+  }
+}
+
+fn travel_key(model: Model, view: View, crossings: [Crossing], pass: Pass) -> (Int, (Int, Int)) {
+  crossing = crossings[pass.crossing]
+  id = crossing.rod(pass.is_over)
+  (id.rod, progress(view.of(model.loops[id.ring].rods[id.rod]), crossing.spot))
 }
 
 // A key that rises as the spot moves along the rod.
@@ -52,6 +147,59 @@ fn progress(rod: Rod, spot: Spot) -> (Int, Int) {
   (position, depth) = if rod.axis() == :x { spot.across } else { spot.up }
   sign = rod.direction().sign
   (sign * position, sign * depth)
+}
+
+// Wherever any two of a model's rods meet on a real page, there's either the connector that joins
+// them, or a recorded crossing of those two, away from their ends.
+pub proof fn no_crossing_is_missed(
+  model: Model,
+  seen: Projection,
+  a: RodId,
+  b: RodId,
+  one: Rod,
+  other: Rod,
+  scale: Int,
+  across: Int,
+  up: Int,
+) {
+  require seen.shows(model), a != b
+  require rod_in_view(model, seen.view, a) == one, rod_in_view(model, seen.view, b) == other
+  require is_slight_tilt(one, other, scale)
+  require covers(one, scale, across, up), covers(other, scale, across, up)
+
+  claim if is_joined_to(model, a, b) {
+    is_drawn_at(one.to, scale, across, up)
+  } else if is_joined_to(model, b, a) {
+    is_drawn_at(other.to, scale, across, up)
+  } else {
+    (every end in [one.from, one.to, other.from, other.to] {
+      not is_drawn_at(end, scale, across, up)
+    })
+      and any crossing in seen.crossings {
+        [(a, b), (b, a)].has((crossing.over, crossing.under))
+          and is_spot_at(crossing.spot, scale, across, up)
+      }
+  }
+
+  view_keeps_shape(model, seen.view, a, b, one, other)
+  view_keeps_shape(model, seen.view, b, a, other, one)
+  if is_joined_to(model, a, b) {
+    every_corner_is_clean(one, other, scale, across, up)
+  } else if is_joined_to(model, b, a) {
+    every_corner_is_clean(other, one, scale, across, up)
+  } else if one.axis() == :y and other.axis() == :x {
+    every_view_is_clean(other, one, scale, across, up)
+    is_recorded(model, seen, b, a, other, one)
+  } else {
+    every_view_is_clean(one, other, scale, across, up)
+    is_recorded(model, seen, a, b, one, other)
+  }
+}
+
+spec fn is_joined_to(model: Model, id: RodId, next: RodId) -> Bool {
+  id.ring == next.ring
+    and model.loops.get(id.ring) is some(ring)
+    and next.rod == following(id.rod, ring.rods.size)
 }
 
 // The rod that an id names, in the page's own axes.

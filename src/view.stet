@@ -62,6 +62,10 @@ pub spec fn is_drawn_at(point: Point, scale: Int, across: Int, up: Int) -> Bool 
   across == scale * point.x + point.z and up == scale * point.y + point.z
 }
 
+pub spec fn is_spot_at(spot: Spot, scale: Int, across: Int, up: Int) -> Bool {
+  across == scale * spot.across.0 + spot.across.1 and up == scale * spot.up.0 + spot.up.1
+}
+
 // Whether every difference in depth between the two rods is less than the scale.
 pub spec fn is_slight_tilt(a: Rod, b: Rod, scale: Int) -> Bool {
   a.high(:z) - b.low(:z) < scale and b.high(:z) - a.low(:z) < scale
@@ -78,8 +82,7 @@ pub proof fn every_view_is_clean(a: Rod, b: Rod, scale: Int, across: Int, up: In
     == (a.axis() == :x
       and b.axis() == :y
       and crossing_spot(a, b) is some(spot)
-      and across == scale * spot.across.0 + spot.across.1
-      and up == scale * spot.up.0 + spot.up.1)
+      and is_spot_at(spot, scale, across, up))
   claim if covers(a, scale, across, up) and covers(b, scale, across, up) {
     every end in [a.from, a.to, b.from, b.to] { not is_drawn_at(end, scale, across, up) }
   }
