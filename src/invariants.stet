@@ -1,6 +1,6 @@
 // Linking numbers and three-color counts, which no bending of the loops can change.
 import ./mod3 { Equations }
-import ./projection { Pass, Projection }
+import ./projection { Crossing, Pass, Projection }
 
 // A count of colorings, which is always a power of 3. It includes the three that use one color.
 pub data Colorings { exponent: Size }
@@ -12,7 +12,32 @@ pub data Invariants {
   model_colorings: Colorings,
 }
 
+// Whether these are exactly the numbers that the diagram has.
+pub spec fn Invariants.are_those_of(self, seen: Projection) -> Bool {
+  are_linking_numbers(@linking_numbers, seen.crossings)
+}
+
+// A linking number is half the sum of the signs of the crossings between two loops.
+spec fn are_linking_numbers(numbers: Map<(Int, Int), Int>, crossings: [Crossing]) -> Bool {
+  every pair: (Int, Int) {
+    match numbers.get(pair) {
+      some(number) =>
+        pair.0 < pair.1 and number != 0 and 2 * number == sum_of_signs(crossings, pair)
+      none => pair.0 >= pair.1 or sum_of_signs(crossings, pair) == 0
+    }
+  }
+}
+
+spec fn sum_of_signs(crossings: [Crossing], pair: (Int, Int)) -> Int {
+  crossings.sum(each => {
+    (over, under) = (each.over.ring, each.under.ring)
+    if pair == (over, under) or pair == (under, over) { each.sign } else { 0 }
+  })
+}
+
 pub fn Invariants.of(seen: Projection) -> Invariants {
+  claim result.are_those_of(seen)
+
   Invariants {
     linking_numbers: linking_numbers(seen),
     loop_colorings: seen.passes.map(trip => count_colorings([own_passes(seen, trip)])),
@@ -20,10 +45,16 @@ pub fn Invariants.of(seen: Projection) -> Invariants {
   }
 }
 
-// Half the sum of the signs of the crossings between each two loops.
 fn linking_numbers(seen: Projection) -> Map<(Int, Int), Int> {
+  claim are_linking_numbers(result, seen.crossings)
+
   var sums = Map<(Int, Int), Int>()
-  for crossing in seen.crossings {
+  for index, crossing in seen.crossings {
+    invariant every pair: (Int, Int) {
+      (sums.get(pair) else 0)
+        == if pair.0 < pair.1 { sum_of_signs(seen.crossings[..index], pair) } else { 0 }
+    }
+
     (a, b) = (crossing.over.ring, crossing.under.ring)
     if a != b {
       sums.get_or_insert((min(a, b), max(a, b)), 0) += crossing.sign
@@ -31,8 +62,24 @@ fn linking_numbers(seen: Projection) -> Map<(Int, Int), Int> {
   }
 
   if sums.any((_, sum) => sum % 2 != 0) { panic("two closed loops cross an even number of times") }
-  sums.retain((_, sum) => sum != 0)
-  Map.of_pairs(sums.map((pair, sum) => (pair, sum / 2)))
+  nonzero_halves(sums)
+}
+
+fn nonzero_halves(sums: Map<(Int, Int), Int>) -> Map<(Int, Int), Int> {
+  claim every pair: (Int, Int) {
+    if sums.get(pair) is some(sum) and sum != 0 {
+      result.get(pair) == sum / 2
+    } else {
+      not result.has(pair)
+    }
+  }
+
+  var halves = Map<(Int, Int), Int>()
+  for pair, sum in sums {
+    if sum != 0 { halves[pair] = sum / 2 }
+  }
+
+  halves
 }
 
 fn own_passes(seen: Projection, trip: [Pass]) -> List<Pass> {

@@ -8,6 +8,7 @@ import ./notation
 import ./projection { Projection, RodId, clearest }
 
 type Study { model: Model, seen: Projection, invariants: Invariants }
+  claim @seen.shows(@model) and @invariants.are_those_of(@seen)
 
 fn Study.of(take model: Model) -> Study {
   seen = clearest(model)
@@ -21,6 +22,8 @@ pub type Report { before: Study, after: Study }
 
 // Works out each model's invariants from scratch, as a check on the moves between them.
 pub fn Report.new(take original: Model, take tightened: Model) -> Report {
+  claim result.before.model == old original and result.after.model == old tightened
+
   (before, after) = (Study.of(original), Study.of(tightened))
   if before.invariants != after.invariants { panic("tightening changed an invariant") }
   Report { before, after }
