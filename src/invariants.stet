@@ -1,5 +1,7 @@
 // Linking numbers and three-color counts, which no bending of the loops can change.
-import ./mod3 { Equations }
+part proofs/invariants
+
+import ./mod3 { Equations, Residue, add_up_to_zero, assignments, value_of }
 import ./projection { Crossing, Pass, Projection }
 
 // A count of colorings, which is always a power of 3. It includes the three that use one color.
@@ -15,6 +17,11 @@ pub data Invariants {
 // Whether these are exactly the numbers that the diagram has.
 pub spec fn Invariants.are_those_of(self, seen: Projection) -> Bool {
   are_linking_numbers(@linking_numbers, seen.crossings)
+    and 3.power(@model_colorings.exponent) == coloring_count(seen.passes)
+    and @loop_colorings.size == seen.passes.size
+    and every ring, own in @loop_colorings {
+      3.power(own.exponent) == coloring_count([trip_alone(seen, ring)])
+    }
 }
 
 // A linking number is half the sum of the signs of the crossings between two loops.
@@ -35,12 +42,67 @@ spec fn sum_of_signs(crossings: [Crossing], pair: (Int, Int)) -> Int {
   })
 }
 
+// What's left of a loop's trip when the other loops are taken away.
+spec fn trip_alone(seen: Projection, ring: Int) -> List<Pass> {
+  trip = seen.passes.get(ring) else return []
+  trip.filter(
+    pass => seen.crossings.get(pass.crossing) is some(each)
+      and each.over.ring == ring
+      and each.under.ring == ring
+  )
+}
+
+// An arc is an unbroken line of the diagram. This tries every way to give each one of three colors.
+spec fn coloring_count(trips: [List<Pass>]) -> Int {
+  assignments(total_arcs(trips)).count(colors => is_coloring(trips, colors))
+}
+
+// A place on a loop, just before the pass with that index.
+spec data Place { ring: Int, index: Int }
+
+// The three arcs at each crossing must be all alike or all different.
+spec fn is_coloring(trips: [List<Pass>], colors: [Residue]) -> Bool {
+  every over: Place {
+    every under: Place {
+      if goes_over(trips, over, under) { obeys_rule(trips, colors, over, under) }
+    }
+  }
+}
+
+spec fn obeys_rule(trips: [List<Pass>], colors: [Residue], over: Place, under: Place) -> Bool {
+  a = value_of(colors, arc_at(trips, over.ring, over.index))
+  b = value_of(colors, arc_at(trips, under.ring, under.index))
+  c = value_of(colors, arc_at(trips, under.ring, under.index + 1))
+  (a == b and b == c) or (a != b and b != c and a != c)
+}
+
+spec fn goes_over(trips: [List<Pass>], over: Place, under: Place) -> Bool {
+  (some(upper), some(lower)) = (pass_at(trips, over), pass_at(trips, under)) else return false
+  upper.crossing == lower.crossing and upper.is_over and not lower.is_over
+}
+
+spec fn pass_at(trips: [List<Pass>], place: Place) -> Pass? {
+  (try trips.get(place.ring)).get(place.index)
+}
+
+// Arcs are numbered loop by loop. A new one starts at each underpass, and a loop ends on the one
+// that it started on.
+spec fn arc_at(trips: [List<Pass>], ring: Int, index: Int) -> Int {
+  if not (0 <= ring < trips.size and 0 <= index <= trips[ring].size) { return 0 }
+  total_arcs(trips[..ring]) + underpasses(trips[ring][..index]) % arcs_of(trips[ring])
+}
+
+spec fn total_arcs(trips: [List<Pass>]) -> Int { trips.sum(trip => arcs_of(trip)) }
+spec fn arcs_of(trip: [Pass]) -> Int { max(underpasses(trip), 1) }
+spec fn underpasses(trip: [Pass]) -> Int { trip.count(pass => not pass.is_over) }
+
 pub fn Invariants.of(seen: Projection) -> Invariants {
   claim result.are_those_of(seen)
 
+  proof all_passes_are_paired(seen)
   Invariants {
     linking_numbers: linking_numbers(seen),
-    loop_colorings: seen.passes.map(trip => count_colorings([own_passes(seen, trip)])),
+    loop_colorings: List.filled_by(seen.passes.size, ring => own_colorings(seen, ring)),
     model_colorings: count_colorings(seen.passes),
   }
 }
@@ -82,25 +144,67 @@ fn nonzero_halves(sums: Map<(Int, Int), Int>) -> Map<(Int, Int), Int> {
   halves
 }
 
-fn own_passes(seen: Projection, trip: [Pass]) -> List<Pass> {
-  trip.filter(pass => {
+fn own_colorings(seen: Projection, ring: Size) -> Colorings {
+  claim 3.power(result.exponent) == coloring_count([trip_alone(seen, ring)])
+
+  own_passes = seen.passes[ring].filter(pass => {
     crossing = seen.crossings[pass.crossing]
     crossing.over.ring == crossing.under.ring
   })
+
+  prove own_passes == trip_alone(seen, ring)
+  proof own_passes_are_paired(seen, ring)
+  count_colorings([own_passes])
 }
 
-// An arc is an unbroken line of the diagram, and gets one of three colors. The three arcs at a
-// crossing must be all alike or all different, which is when their colors add up to 0 modulo 3.
+// Three colors are all alike or all different just when they add up to 0 modulo 3.
 fn count_colorings(trips: [List<Pass>]) -> Colorings {
+  proved require are_paired(trips)
+
+  claim 3.power(result.exponent) == coloring_count(trips)
+
+  (arcs_at, arc_count) = number_arcs(trips)
+  var equations = Equations(arc_count)
+  for _, arcs in arcs_at {
+    invariant equations.unknown_count() == arc_count
+    invariant every colors in assignments(arc_count) {
+      equations.are_solved_by(colors)
+        == every crossing, met in arcs_at { _rest.has(crossing) or add_up_to_zero(met, colors) }
+    }
+
+    equations.add(arcs)
+  }
+
+  prove every colors in assignments(arc_count) {
+    equations.are_solved_by(colors) == is_coloring(trips, colors)
+  } by {
+    sums_decide_colorings(trips, arcs_at, colors)
+  }
+
+  Colorings { exponent: equations.free_count() }
+}
+
+// Returns the three arcs at each crossing, and how many arcs there are.
+fn number_arcs(trips: [List<Pass>]) -> (Map<Int, List<Int>>, Int) {
+  claim has_arcs_before(trips, result.0, trips.size, 0) and result.1 == total_arcs(trips)
+
   var arcs_at = Map<Int, List<Int>>(), arc_count = 0
-  for trip in trips {
+  for ring, trip in trips {
+    invariant has_arcs_before(trips, arcs_at, ring, 0) and arc_count == total_arcs(trips[..ring])
+
     own_arcs = max(trip.count(pass => not pass.is_over), 1)
     var arc = 0
-    for pass in trip {
+    for index, pass in trip {
+      invariant arc == underpasses(trip[..index]) % own_arcs
+      invariant has_arcs_before(trips, arcs_at, ring, index)
+
+      prove arc_count + arc == arc_at(trips, ring, index)
       edit arcs = arcs_at.get_or_insert(pass.crossing, [])
       arcs.push(arc_count + arc)
       if not pass.is_over {
         arc = (arc + 1) % own_arcs
+        prove arc == underpasses(trip[..index + 1]) % own_arcs
+        prove arc_count + arc == arc_at(trips, ring, index + 1)
         arcs.push(arc_count + arc)
       }
     }
@@ -108,7 +212,5 @@ fn count_colorings(trips: [List<Pass>]) -> Colorings {
     arc_count += own_arcs
   }
 
-  var equations = Equations(arc_count)
-  for _, arcs in arcs_at { equations.add(arcs) }
-  Colorings { exponent: equations.free_count() }
+  (arcs_at, arc_count)
 }
