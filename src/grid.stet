@@ -100,6 +100,19 @@ pub spec fn lies_on(point: Point, rod: Rod) -> Bool {
     and is_between(point.z, rod.from.z, rod.to.z)
 }
 
+// Which way the rod runs along an axis: 1, -1 or 0.
+pub spec fn Rod.way(self, axis: Axis) -> Int { (@to.along(axis) - @from.along(axis)).sign() }
+
+// Whether `step` is one unit of the rod, in the rod's own direction.
+pub spec fn Rod.has_step(self, step: Rod) -> Bool {
+  Rod { from, to } = step
+  lies_on(from, self)
+    and lies_on(to, self)
+    and to.x - from.x == @way(:x)
+    and to.y - from.y == @way(:y)
+    and to.z - from.z == @way(:z)
+}
+
 // Returns a point that the two rods share, if there is one.
 pub fn Rod.contact(self, other: Rod) -> Point? {
   claim if result is some(point) { lies_on(point, self) and lies_on(point, other) }

@@ -1,4 +1,6 @@
 // Closed loops of rods, and models made of loops that never touch.
+part proofs/model
+
 import ./grid { Point, Rod, lies_on }
 
 // The rods are in the order of travel, and a right-angle connector joins each one to the next.
@@ -23,23 +25,84 @@ pub Touch is Shown {
   }
 }
 
+pub spec fn Loop.has_step(self, step: Rod) -> Bool {
+  any rod in @rods { rod.has_step(step) }
+}
+
+// The way from a stop to the next, or from the last back to the first.
+pub spec fn leg(stops: [Point], index: Int) -> Rod {
+  require 0 <= index < stops.size
+
+  Rod { from: stops[index], to: stops.get(index + 1) else stops[0] }
+}
+
+spec fn leg_before(stops: [Point], index: Int) -> Rod {
+  require 0 <= index < stops.size
+
+  leg(stops, if index == 0 { stops.size - 1 } else { index - 1 })
+}
+
+pub spec fn follows_axes(stops: [Point]) -> Bool {
+  every i in 0..stops.size { leg(stops, i).is_straight() }
+}
+
+pub spec fn are_all_corners(stops: [Point]) -> Bool {
+  every i in 0..stops.size { leg_before(stops, i).axis() != leg(stops, i).axis() }
+}
+
 // Returns the loop that visits the stops in turn and goes back to the first. Each leg has to follow
 // an axis, and legs that carry straight on become one rod.
 pub fn Loop.through(name: Str, stops: [Point]) -> Loop {
-  var corners = List<Point>()
+  claim fails == any i in 0..stops.size {
+    leg(stops, i).direction() == leg_before(stops, i).direction().opposite()
+  }
+
+  claim if succeeds { result.name == name }
+
+  // The rods run just where the legs did, and the same way.
+  claim if succeeds and follows_axes(stops) {
+    every step: Rod {
+      result.has_step(step) == any i in 0..stops.size { leg(stops, i).has_step(step) }
+    }
+  }
+
+  claim if succeeds and are_all_corners(stops) {
+    result.rods.size == stops.size and every i, rod in result.rods { rod == leg(stops, i) }
+  }
+
+  var corners = List<Size>()
   for i, stop in stops {
+    invariant lists_turns(stops, corners, i)
+    invariant if are_all_corners(stops) {
+      corners.size == i and every k, corner in corners { corner == k }
+    }
+
+    invariant every k in 0..i {
+      leg(stops, k).direction() != leg_before(stops, k).direction().opposite()
+    }
+
     arriving = Rod { from: stops[(i - 1).floor_mod(stops.size)], to: stop }.direction()
     leaving = Rod { from: stop, to: stops[following(i, stops.size)] }.direction()
+    prove arriving == leg_before(stops, i).direction() and leaving == leg(stops, i).direction()
     if arriving == leaving { continue }
     if arriving.axis == leaving.axis { fail Touch { first: name, second: name, at: stop } }
-    corners.push(stop)
+    corners.push(i)
   }
 
   rods = List.filled_by(corners.size, i => {
-    Rod { from: corners[i], to: corners[following(i, corners.size)] }
+    Rod { from: stops[corners[i]], to: stops[corners[following(i, corners.size)]] }
   })
 
-  Loop { name, rods }
+  ring = Loop { name, rods }
+  prove every step: Rod {
+    if follows_axes(stops) {
+      ring.has_step(step) == any i in 0..stops.size { leg(stops, i).has_step(step) }
+    }
+  } by {
+    merging_keeps_steps(stops, corners, ring.rods, step)
+  }
+
+  ring
 }
 
 pub fn Loop.length(self) -> i128 { @rods.sum(rod => i128(rod.length())) }

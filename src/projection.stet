@@ -226,9 +226,7 @@ spec fn meet_at(level: Rod, upright: Rod, spot: Spot) -> Bool {
 }
 
 // The cross product of the rods' directions on the page: 1 for a left turn, and -1 for a right.
-spec fn turn_between(a: Rod, b: Rod) -> Int { way(a, :x) * way(b, :y) - way(a, :y) * way(b, :x) }
-
-spec fn way(rod: Rod, axis: Axis) -> Int { (rod.to.along(axis) - rod.from.along(axis)).sign() }
+spec fn turn_between(a: Rod, b: Rod) -> Int { a.way(:x) * b.way(:y) - a.way(:y) * b.way(:x) }
 
 // `no_crossing_is_missed` shows that no other pairs of rods can cross.
 fn find_crossings(model: Model, view: View) -> List<Crossing> {
