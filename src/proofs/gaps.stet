@@ -1,0 +1,52 @@
+// Why renumbering the planes keeps every two connectors in order.
+part of gaps
+
+spec fn is_renumbering(planes: Planes, ring: Loop, moved: Loop) -> Bool {
+  moved.rods.size == ring.rods.size and every i, rod in ring.rods {
+    planes.hold(rod.from) and moved.rods[i].from == planes.renumbered(rod.from)
+  }
+}
+
+pub proof fn planes_keep_their_order(planes: [Int], low: Int, high: Int) {
+  require planes.has(low), low < high
+
+  claim rank(planes, low) < rank(planes, high)
+}
+
+proof fn ranks_compare_as_planes(planes: [Int], a: Int, b: Int) {
+  require planes.has(a), planes.has(b)
+
+  claim (a < b) == (rank(planes, a) < rank(planes, b))
+
+  if a != b { planes_keep_their_order(planes, min(a, b), max(a, b)) }
+}
+
+proof fn points_keep_their_order(planes: Planes, a: Point, b: Point) {
+  require planes.hold(a), planes.hold(b)
+
+  claim compare_alike(a, b, planes.renumbered(a), planes.renumbered(b))
+
+  ranks_compare_as_planes(planes.xs, a.x, b.x)
+  ranks_compare_as_planes(planes.ys, a.y, b.y)
+  ranks_compare_as_planes(planes.zs, a.z, b.z)
+}
+
+proof fn loops_keep_their_order(
+  planes: Planes,
+  ring: Loop,
+  other: Loop,
+  moved: Loop,
+  moved_other: Loop,
+) {
+  require is_renumbering(planes, ring, moved), is_renumbering(planes, other, moved_other)
+
+  claim keep_order(ring.rods, other.rods, moved.rods, moved_other.rods)
+
+  prove every i, a in ring.rods {
+    every j, b in other.rods {
+      compare_alike(a.from, b.from, moved.rods[i].from, moved_other.rods[j].from)
+    }
+  } by {
+    points_keep_their_order(planes, a.from, b.from)
+  }
+}
