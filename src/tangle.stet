@@ -1,6 +1,8 @@
 // A model as unit steps between grid points, and the one move that may change it.
-import ./grid { Direction, Point }
-import ./model { Loop, Model }
+part proofs/tangle
+
+import ./grid { Direction, Point, Rod, lies_on }
+import ./model { Loop, Model, following }
 
 // A strand's way through one grid point. `ring` is the position of its loop in the model.
 pub data Joint { previous: Point, next: Point, ring: Size }
@@ -28,16 +30,38 @@ fn are_neighbors(a: Point, b: Point) -> Bool {
   (i128(a.x) - b.x).abs() + (i128(a.y) - b.y).abs() + (i128(a.z) - b.z).abs() == 1
 }
 
+// Whether the tangle has just the model's loops, and each takes just the same unit steps.
+pub spec fn Tangle.matches(self, model: Model) -> Bool {
+  @names == model.loops.map(each => each.name) and traces(@joints, model)
+}
+
+spec fn traces(joints: Map<Point, Joint>, model: Model) -> Bool {
+  (every _, joint in joints { joint.ring < model.loops.size })
+    and every ring, each in model.loops { traces_loop(joints, ring, each) }
+}
+
+spec fn traces_loop(joints: Map<Point, Joint>, ring: Int, each: Loop) -> Bool {
+  every step: Rod { each.has_step(step) == takes_step(joints, ring, step) }
+}
+
+spec fn takes_step(joints: Map<Point, Joint>, ring: Int, step: Rod) -> Bool {
+  joints.get(step.from) is some(joint) and joint.ring == ring and joint.next == step.to
+}
+
 pub fn Tangle.of(model: Model) -> Tangle {
+  claim result.matches(model)
+
   var joints = Map<Point, Joint>()
   for ring, each in model.loops {
-    points = each.rods.flat_map(rod => {
-      List.filled_by(rod.length(), distance => rod.from.moved(rod.direction(), distance))
-    })
+    invariant adds_no_step(joints, model)
+    invariant every done in 0..ring { has_laid(joints, model.loops[done].rods) }
 
-    for i, point in points {
-      previous = points[(i - 1).floor_mod(points.size)]
-      joints[point] = Joint { previous, next: points[(i + 1) % points.size], ring }
+    for i, rod in each.rods {
+      invariant adds_no_step(joints, model) and has_laid(joints, each.rods[..i])
+      invariant every done in 0..ring { has_laid(joints, model.loops[done].rods) }
+
+      arriving = each.rods[(i - 1).floor_mod(each.rods.size)].direction()
+      lay_rod(edit joints, rod, arriving, ring)
     }
   }
 
@@ -45,7 +69,25 @@ pub fn Tangle.of(model: Model) -> Tangle {
     if not is_unbroken_at(joints, point) { panic("a model's loops are closed and never touch") }
   }
 
+  proof laid_rods_trace_model(joints, model)
   Tangle { names: model.loops.map(each => each.name), joints }
+}
+
+// Adds a joint at each of the rod's points but its last, where the next rod starts.
+fn lay_rod(edit joints: Map<Point, Joint>, rod: Rod, arriving: Direction, ring: Size) {
+  proved require rod.is_straight()
+
+  claim is_laid_up_to(old joints, joints, rod, ring, rod.to)
+
+  var previous = rod.from.moved(arriving.opposite()), point = rod.from
+  while point != rod.to {
+    invariant lies_on(point, rod) and is_laid_up_to(old joints, joints, rod, ring, point)
+
+    next = point.moved(rod.direction())
+    joints[point] = Joint { previous, next, ring }
+    previous = point
+    point = next
+  }
 }
 
 // Each loop starts at its least point, and keeps its direction of travel.
