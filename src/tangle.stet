@@ -10,6 +10,27 @@ pub data Joint { previous: Point, next: Point, ring: Size }
 // A point has at most one joint, so strands can't touch.
 pub type Tangle { names: List<Text>, pub readonly joints: Map<Point, Joint> }
   claim every point, _ in @joints { is_unbroken_at(@joints, point) }
+  claim every _, joint in @joints { joint.ring < @names.size }
+  claim are_in_one_piece(@joints)
+
+// No set of points can have just part of a loop, unless a strand runs into it or out of it.
+spec fn are_in_one_piece(joints: Map<Point, Joint>) -> Bool {
+  opaque
+
+  every side: SpecSet<Point> {
+    if cuts_no_strand(joints, side) { divides_no_loop(joints, side) }
+  }
+}
+
+spec fn cuts_no_strand(joints: Map<Point, Joint>, side: SpecSet<Point>) -> Bool {
+  every point, joint in joints { side.has(point) == side.has(joint.next) }
+}
+
+spec fn divides_no_loop(joints: Map<Point, Joint>, side: SpecSet<Point>) -> Bool {
+  every a, one in joints {
+    every b, other in joints { one.ring != other.ring or side.has(a) == side.has(b) }
+  }
+}
 
 fn is_unbroken_at(joints: Map<Point, Joint>, point: Point) -> Bool {
   joint = joints.get(point) else return true
@@ -70,6 +91,7 @@ pub fn Tangle.of(model: Model) -> Tangle {
   }
 
   proof laid_rods_trace_model(joints, model)
+  proof traced_loops_are_in_one_piece(joints, model)
   Tangle { names: model.loops.map(each => each.name), joints }
 }
 
@@ -162,6 +184,7 @@ pub fn Tangle.push(edit self, from: Point, direction: Direction) -> Bool {
     rerouting_breaks_nothing(was, square, point)
   }
 
+  proof rerouting_splits_no_loop(was, @joints, square)
   true
 }
 

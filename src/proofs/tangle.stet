@@ -77,3 +77,117 @@ proof fn laid_rods_trace_model(joints: Map<Point, Joint>, model: Model) {
     one_step_leaves_point(model, ring, step, joint.ring, Rod { ..step, to: joint.next })
   }
 }
+
+proof fn rod_is_on_one_side(rod: Rod, side: SpecSet<Point>, point: Point) {
+  require rod.is_straight(), lies_on(point, rod)
+  require every step: Rod {
+    if rod.has_step(step) { side.has(step.from) == side.has(step.to) }
+  }
+
+  decreases (point.x - rod.from.x).abs()
+    + (point.y - rod.from.y).abs()
+    + (point.z - rod.from.z).abs()
+
+  claim side.has(point) == side.has(rod.from)
+
+  if point != rod.from {
+    previous = Point(point.x - rod.way(:x), point.y - rod.way(:y), point.z - rod.way(:z))
+    prove rod.has_step(Rod { from: previous, to: point })
+    rod_is_on_one_side(rod, side, previous)
+  }
+}
+
+proof fn loop_is_on_one_side(ring: Loop, side: SpecSet<Point>, index: Int, point: Point) {
+  require 0 <= index < ring.rods.size, lies_on(point, ring.rods[index])
+  require every step: Rod {
+    if ring.has_step(step) { side.has(step.from) == side.has(step.to) }
+  }
+
+  decreases index
+
+  claim side.has(point) == side.has(ring.rods[0].from)
+
+  rod_is_on_one_side(ring.rods[index], side, point)
+  if index > 0 {
+    loop_is_on_one_side(ring, side, index - 1, ring.rods[index].from)
+  }
+}
+
+proof fn traced_loops_are_in_one_piece(joints: Map<Point, Joint>, model: Model) {
+  require traces(joints, model)
+
+  claim are_in_one_piece(joints)
+
+  prove every side: SpecSet<Point> {
+    if cuts_no_strand(joints, side) { divides_no_loop(joints, side) }
+  } by {
+    prove every point, joint in joints {
+      side.has(point) == side.has(model.loops[joint.ring].rods[0].from)
+    } by {
+      (ring, step) = (model.loops[joint.ring], Rod { from: point, to: joint.next })
+      prove ring.has_step(step)
+      loop_is_on_one_side(ring, side, rod_with(ring, step), point)
+    }
+  }
+}
+
+spec fn is_rerouting(was: Map<Point, Joint>, now: Map<Point, Joint>, square: Square) -> Bool {
+  has_four_corners(square)
+    and was.get(square.from) is some(start)
+    and start.next == square.to
+    and is_clear(was, square.from, square.far_from, square.far_to)
+    and every point: Point { now.get(point) == rerouted(was, square, point) }
+}
+
+proof fn rerouting_splits_no_loop(was: Map<Point, Joint>, now: Map<Point, Joint>, square: Square) {
+  require is_rerouting(was, now, square), are_in_one_piece(was)
+  require every point, _ in was { is_unbroken_at(was, point) }
+
+  claim are_in_one_piece(now)
+
+  prove every side: SpecSet<Point> {
+    if cuts_no_strand(now, side) { divides_no_loop(now, side) }
+  } by {
+    side_divides_no_loop(was, now, square, side)
+  }
+}
+
+// A side that divided a loop now would have done so before, given the whole square or none of it.
+proof fn side_divides_no_loop(
+  was: Map<Point, Joint>,
+  now: Map<Point, Joint>,
+  square: Square,
+  side: SpecSet<Point>,
+) {
+  require is_rerouting(was, now, square), are_in_one_piece(was), cuts_no_strand(now, side)
+  require every point, _ in was { is_unbroken_at(was, point) }
+
+  claim divides_no_loop(now, side)
+
+  Square { from, to, far_from, far_to } = square
+  earlier = if side.has(far_from) {
+    side.with_key(from).with_key(to)
+  } else {
+    side.without(from).without(to)
+  }
+
+  prove is_unbroken_at(was, from) and is_unbroken_at(was, to) and is_unbroken_at(was, far_from)
+  prove now.get(far_from) is some(joint) and joint.next == far_to
+  prove side.has(far_to) == side.has(far_from)
+  prove every point, _ in now { earlier.has(point) == side.has(point) }
+  prove every point, joint in was { earlier.has(point) == earlier.has(joint.next) } by {
+    prove is_unbroken_at(was, point)
+    prove now.get(point) == rerouted(was, square, point)
+  }
+
+  prove cuts_no_strand(was, earlier)
+  prove divides_no_loop(was, earlier)
+  prove every point, joint in now {
+    any origin, other in was {
+      other.ring == joint.ring and earlier.has(origin) == side.has(point)
+    }
+  } by {
+    origin = if was.has(point) { point } else { from }
+    prove was[origin].ring == joint.ring and earlier.has(origin) == side.has(point)
+  }
+}
