@@ -2,7 +2,7 @@
 part proofs/tangle
 
 import ./grid { Direction, Point, Rod, lies_on }
-import ./model { Loop, Model, following }
+import ./model { Loop, Model, follows_axes, leg }
 
 // A strand's way through one grid point. `ring` is the position of its loop in the model.
 pub data Joint { previous: Point, next: Point, ring: Size }
@@ -114,20 +114,50 @@ fn lay_rod(edit joints: Map<Point, Joint>, rod: Rod, arriving: Direction, ring: 
 
 // Each loop starts at its least point, and keeps its direction of travel.
 pub fn Tangle.to_model(self) -> Model {
+  claim @matches(result)
+
   var stops = List.filled(@names.size, List<Point>())
   for start in @joints.keys().sorted_by(point => (point.x, point.y, point.z)) {
-    edit route = stops[@joints[start].ring]
-    if not route.is_empty() { continue }
-    var point = start
-    while route.is_empty() or point != start {
-      route.push(point)
-      point = @joints[point].next
-    }
+    invariant stops.size == @names.size
+    invariant every ring, route in stops { is_route(@joints, ring, route) }
+
+    ring = @joints[start].ring
+    if stops[ring].is_empty() { stops[ring] = @route_from(start) }
   }
 
-  Model.of(List.filled_by(stops.size, ring => Loop.through(@names[ring], stops[ring]))) catch _ {
-    panic("a tangle's strands never touch")
+  loops = List.filled_by(stops.size, ring => @loop_along(ring, stops[ring]))
+  Model.of(loops) catch _ { panic("a tangle's strands never touch") }
+}
+
+fn Tangle.route_from(self, start: Point) -> List<Point> {
+  require @joints.has(start)
+
+  spec ring = @joints[start].ring
+  claim is_route(@joints, ring, result)
+
+  var route: List<Point> = [start], point = @joints[start].next
+  while point != start {
+    invariant route.first() == start
+    invariant every i, from in route {
+      takes_step(@joints, ring, Rod { from, to: route.get(i + 1) else point })
+    }
+
+    prove is_unbroken_at(@joints, route[route.size - 1])
+    route.push(point)
+    point = @joints[point].next
   }
+
+  route
+}
+
+fn Tangle.loop_along(self, ring: Size, route: [Point]) -> Loop {
+  proved require ring < @names.size, is_route(@joints, ring, route)
+
+  claim result.name == @names[ring] and traces_loop(@joints, ring, result)
+
+  whole = Loop.through(@names[ring], route) catch _ { panic("a strand never doubles back") }
+  proof route_is_whole_loop(self, ring, route)
+  whole
 }
 
 // The step that leaves `from` would sweep a unit square if it were pushed sideways. Strands follow

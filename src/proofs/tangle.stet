@@ -191,3 +191,40 @@ proof fn side_divides_no_loop(
     prove was[origin].ring == joint.ring and earlier.has(origin) == side.has(point)
   }
 }
+
+spec fn is_route(joints: Map<Point, Joint>, ring: Int, route: [Point]) -> Bool {
+  every i in 0..route.size { takes_step(joints, ring, leg(route, i)) }
+}
+
+// No strand runs into a closed route or out of it, so it has all of its loop.
+proof fn route_is_whole_loop(tangle: Tangle, ring: Int, route: [Point]) {
+  require is_route(tangle.joints, ring, route), route.size > 0
+
+  claim follows_axes(route)
+  claim every step: Rod {
+    takes_step(tangle.joints, ring, step) == any i in 0..route.size { leg(route, i).has_step(step) }
+  }
+
+  (joints, side) = (tangle.joints, SpecSet.of(route))
+  prove every i in 0..route.size { are_neighbors(route[i], leg(route, i).to) } by {
+    prove is_unbroken_at(joints, route[i])
+  }
+
+  prove every i in 0..route.size {
+    every step: Rod { leg(route, i).has_step(step) == (step == leg(route, i)) }
+  }
+
+  prove every point, joint in joints { side.has(point) == side.has(joint.next) } by {
+    if route.find_where(each => each == point) is some(i) { prove leg(route, i).to == joint.next }
+    if route.find_where(each => each == joint.next) is some(i) {
+      arriving = leg(route, if i == 0 { route.size - 1 } else { i - 1 })
+      prove is_unbroken_at(joints, point) and is_unbroken_at(joints, arriving.from)
+      prove arriving.from == point
+    }
+  }
+
+  prove cuts_no_strand(joints, side)
+  prove divides_no_loop(joints, side)
+  prove takes_step(joints, ring, leg(route, 0))
+  prove every point, joint in joints { joint.ring != ring or route.has(point) }
+}
