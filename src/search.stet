@@ -1,6 +1,6 @@
 // Looks for a shorter model. This only proposes moves, and `Tangle.push` decides which are safe.
 import random
-import ./gaps { close_gaps }
+import ./gaps { close_gaps, have_same_layout }
 import ./grid { Direction, Point, Rod }
 import ./model { Model }
 import ./tangle { Tangle }
@@ -20,14 +20,22 @@ pub fn tighten(original: Model, rounds: Size, seed: Int) -> Model {
   claim result == original
     or (result.length(), result.rod_count()) < (original.length(), original.rod_count())
 
+  // No strand has passed through another.
+  claim result == original or bends_into(original, result)
+
   var best = copy original
-  var search = Search { tangle: Tangle.of(close_gaps(original)), rng: random.new(seed) }
+  start = close_gaps(original)
+  var search = Search { tangle: Tangle.of(start), rng: random.new(seed), origin: proof_only(start) }
   for round in 0..=rounds {
+    invariant search.origin == start and (best == original or bends_into(original, best))
+
     if round > 0 { search.shake() }
     search.pull_tight()
     search.straighten()
 
-    candidate = close_gaps(search.tangle.to_model())
+    bent = search.tangle.to_model()
+    candidate = close_gaps(bent)
+    prove Bending { start, tangle: search.tangle, end: bent }.leads(original, candidate)
     if (candidate.length(), candidate.rod_count()) < (best.length(), best.rod_count()) {
       best = candidate
     }
@@ -38,7 +46,23 @@ pub fn tighten(original: Model, rounds: Size, seed: Int) -> Model {
   best
 }
 
-type Search { tangle: Tangle, rng: random.Rng }
+// Whether the second model comes from the first by just safe moves, and changing the widths of
+// gaps.
+spec fn bends_into(original: Model, tight: Model) -> Bool {
+  any bending: Bending { bending.leads(original, tight) }
+}
+
+spec data Bending { start: Model, tangle: Tangle, end: Model }
+
+spec fn Bending.leads(self, original: Model, tight: Model) -> Bool {
+  have_same_layout(original, @start)
+    and @tangle.comes_from(@start)
+    and @tangle.matches(@end)
+    and have_same_layout(@end, tight)
+}
+
+type Search { tangle: Tangle, rng: random.Rng, origin: ProofOnly<Model> }
+  claim @tangle.comes_from(@origin)
 
 fn Search.random_point(edit self) -> Point {
   @tangle.joints.key_at(@rng.below(@tangle.joints.size))

@@ -70,7 +70,7 @@ spec fn takes_step(joints: Map<Point, Joint>, ring: Int, step: Rod) -> Bool {
 }
 
 pub fn Tangle.of(model: Model) -> Tangle {
-  claim result.matches(model)
+  claim result.matches(model) and result.comes_from(model)
 
   var joints = Map<Point, Joint>()
   for ring, each in model.loops {
@@ -92,6 +92,7 @@ pub fn Tangle.of(model: Model) -> Tangle {
 
   proof laid_rods_trace_model(joints, model)
   proof traced_loops_are_in_one_piece(joints, model)
+  prove History { stages: [joints], squares: [] }.leads(model, joints)
   Tangle { names: model.loops.map(each => each.name), joints }
 }
 
@@ -175,6 +176,41 @@ spec fn encircles(joints: Map<Point, Joint>, far_from: Point, far_to: Point) -> 
   joints.get(far_to) is some(joint) and joint.next == far_from
 }
 
+// Whether the only change is that a step has been pushed across this unit square, which was clear.
+spec fn is_safe_move(was: Map<Point, Joint>, now: Map<Point, Joint>, square: Square) -> Bool {
+  Square { from, to, far_from, far_to } = square
+  has_four_corners(square)
+    and are_neighbors(from, to)
+    and are_neighbors(from, far_from)
+    and are_neighbors(far_from, far_to)
+    and are_neighbors(far_to, to)
+    and was.get(from) is some(start)
+    and start.next == to
+    and is_clear(was, from, far_from, far_to)
+    and not encircles(was, far_from, far_to)
+    and every point: Point { now.get(point) == rerouted(was, square, point) }
+}
+
+spec data History { stages: List<Map<Point, Joint>>, squares: List<Square> }
+
+// Whether some run of safe moves leads from the model to this tangle.
+pub spec fn Tangle.comes_from(self, origin: Model) -> Bool {
+  @names == origin.loops.map(each => each.name) and can_reach(origin, @joints)
+}
+
+spec fn can_reach(origin: Model, joints: Map<Point, Joint>) -> Bool {
+  opaque
+
+  any history: History { history.leads(origin, joints) }
+}
+
+spec fn History.leads(self, origin: Model, end: Map<Point, Joint>) -> Bool {
+  @stages.size == @squares.size + 1
+    and traces(@stages[0], origin)
+    and identical(@stages[@squares.size], end)
+    and every i, square in @squares { is_safe_move(@stages[i], @stages[i + 1], square) }
+}
+
 // Pushes the step that leaves `from` sideways across a unit square, if that's safe. The strand
 // gives up the sides of the square that it ran along, and takes the others. So a straight step
 // grows a bump, a corner flips over, and a bump is flattened.
@@ -194,6 +230,9 @@ pub fn Tangle.push(edit self, from: Point, direction: Direction) -> Bool {
   }
 
   claim result or identical(self, old self)
+  claim every origin: Model {
+    if (old self).comes_from(origin) { @comes_from(origin) }
+  }
 
   // No other loop is disturbed, and nothing changes beyond the square.
   claim every point, other in was { other.ring == was[from].ring or @joints.get(point) == other }
@@ -214,7 +253,9 @@ pub fn Tangle.push(edit self, from: Point, direction: Direction) -> Bool {
     rerouting_breaks_nothing(was, square, point)
   }
 
+  prove is_safe_move(was, @joints, square)
   proof rerouting_splits_no_loop(was, @joints, square)
+  proof history_goes_on(was, @joints, square)
   true
 }
 

@@ -131,16 +131,8 @@ proof fn traced_loops_are_in_one_piece(joints: Map<Point, Joint>, model: Model) 
   }
 }
 
-spec fn is_rerouting(was: Map<Point, Joint>, now: Map<Point, Joint>, square: Square) -> Bool {
-  has_four_corners(square)
-    and was.get(square.from) is some(start)
-    and start.next == square.to
-    and is_clear(was, square.from, square.far_from, square.far_to)
-    and every point: Point { now.get(point) == rerouted(was, square, point) }
-}
-
 proof fn rerouting_splits_no_loop(was: Map<Point, Joint>, now: Map<Point, Joint>, square: Square) {
-  require is_rerouting(was, now, square), are_in_one_piece(was)
+  require is_safe_move(was, now, square), are_in_one_piece(was)
   require every point, _ in was { is_unbroken_at(was, point) }
 
   claim are_in_one_piece(now)
@@ -159,7 +151,7 @@ proof fn side_divides_no_loop(
   square: Square,
   side: SpecSet<Point>,
 ) {
-  require is_rerouting(was, now, square), are_in_one_piece(was), cuts_no_strand(now, side)
+  require is_safe_move(was, now, square), are_in_one_piece(was), cuts_no_strand(now, side)
   require every point, _ in was { is_unbroken_at(was, point) }
 
   claim divides_no_loop(now, side)
@@ -227,4 +219,22 @@ proof fn route_is_whole_loop(tangle: Tangle, ring: Int, route: [Point]) {
   prove divides_no_loop(joints, side)
   prove takes_step(joints, ring, leg(route, 0))
   prove every point, joint in joints { joint.ring != ring or route.has(point) }
+}
+
+proof fn history_goes_on(was: Map<Point, Joint>, now: Map<Point, Joint>, square: Square) {
+  require is_safe_move(was, now, square)
+
+  claim every origin: Model {
+    if can_reach(origin, was) { can_reach(origin, now) }
+  }
+
+  prove every origin: Model {
+    every history: History {
+      if history.leads(origin, was) { can_reach(origin, now) }
+    }
+  } by {
+    prove History { stages: history.stages + [now], squares: history.squares + [square] }.leads(
+      origin, now,
+    )
+  }
 }
