@@ -32,6 +32,8 @@ spec fn span(rod: Rod) -> Int {
   (rod.to.x - rod.from.x).abs() + (rod.to.y - rod.from.y).abs() + (rod.to.z - rod.from.z).abs()
 }
 
+const no_link_shown = "Neither count shows a link, which doesn't prove that the loops come apart."
+
 // The invariants have to be those of this model.
 pub fn conclusions(model: Model, found: Invariants) -> List<Text> {
   // Each loop has a line, whose verdict rests on that loop's own shape and colorings.
@@ -41,21 +43,31 @@ pub fn conclusions(model: Model, found: Invariants) -> List<Text> {
       and result[i] == "{ring.name} {judge(ring, own).wording}"
   }
 
+  // Loops are called linked just when their numbers aren't those of loops that lie apart.
+  spec has_only_colorings = model.loops.size > 1 and found.linking_numbers.is_empty()
+  claim result.size == model.loops.size + found.linking_numbers.size + Int(has_only_colorings)
+  claim every i, pair in found.linking_numbers.keys().sorted() {
+    result[model.loops.size + i] == linked_pair(model, pair)
+  }
+
+  claim if has_only_colorings {
+    (result[model.loops.size] == no_link_shown)
+      == (found.model_colorings.exponent == found.loop_colorings.sum(each => each.exponent))
+  }
+
   var lines = List<Text>()
   for i, ring in model.loops {
     lines.push("{ring.name} {judge(ring, found.loop_colorings[i]).wording}")
   }
 
-  for pair in found.linking_numbers.keys().sorted() {
-    lines.push("{pair_name(model, pair)} are linked: loops that come apart have linking number 0.")
-  }
+  lines.append(found.linking_numbers.keys().sorted().map(pair => linked_pair(model, pair)))
 
   if model.loops.size > 1 and found.linking_numbers.is_empty() {
     // Loops that lie apart are colored independently, so their counts multiply.
     if_apart = Colorings { exponent: found.loop_colorings.sum(each => each.exponent) }
     lines.push(
       if found.model_colorings == if_apart {
-        "Neither count shows a link, which doesn't prove that the loops come apart."
+        no_link_shown
       } else {
         "The loops are linked: if they all came apart, they would have {count(if_apart)} colorings."
       }
@@ -63,6 +75,10 @@ pub fn conclusions(model: Model, found: Invariants) -> List<Text> {
   }
 
   lines
+}
+
+fn linked_pair(model: Model, pair: (Int, Int)) -> Text {
+  "{pair_name(model, pair)} are linked: loops that come apart have linking number 0."
 }
 
 pub fn comparison(model: Model, before: Invariants, after: Invariants) -> Text {

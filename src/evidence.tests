@@ -1,6 +1,7 @@
-import ./braids { closure }
+import ./braids { Braid, closure }
 import ./notation { read_model }
-import ./projection { clearest }
+import ./projection { clearest, project }
+import ./view { views }
 
 const trefoil: Str = embed "../examples/trefoil.txt"
 const distant_borromean_rings = """
@@ -54,6 +55,14 @@ test "two knots side by side aren't called linked" {
     "loop2 is knotted",
     "Neither count shows a link, which doesn't prove that the loops come apart.",
   ]
+}
+
+test "two loops that lie apart are never called linked" (one: Braid, other: Braid) {
+  corners = closure(other).loops[0].rods.map(rod => rod.from.moved(:up, 9))
+  model = Model.of([closure(one).loops[0], Loop.through("above", corners)])
+  for view in views {
+    expect conclusions(model, Invariants.of(project(model, view)))[2..] == [no_link_shown]
+  }
 }
 
 test "the table shows each side's own numbers" {
