@@ -1,6 +1,8 @@
 // Builds knots and links for the tests by closing braids. Every knot and link is a closed braid.
-import ./grid { Point }
+import random
+import ./grid { Direction, Point }
 import ./model { Loop, Model }
+import ./tangle { Tangle }
 
 // Swaps strands n and n + 1, counting from 1. Its sign is the crossing's sign.
 pub type Twist = Int where -3 <= it <= 3 and it != 0
@@ -48,4 +50,15 @@ fn add_strand(edit stops: List<Point>, braid: Braid, first_lane: Int) -> Int {
   top = 4 * braid.size + 1
   stops.extend([Point(2 * lane, top, 0), Point(2 * lane, top, -2), Point(2 * lane, 0, -2)])
   lane
+}
+
+// A closure is nearly flat. Random pushes give it depth, and rods that line up behind each other.
+pub fn crumpled(braid: Braid, seed: u32) -> Model {
+  var tangle = Tangle.of(closure(braid)), rng = random.new(seed)
+  for _ in 0..100 {
+    point = tangle.joints.key_at(rng.below(tangle.joints.size))
+    _ = tangle.push(point, Direction.all[rng.below(6)])
+  }
+
+  tangle.to_model()
 }

@@ -1,4 +1,5 @@
-import ./braids { Braid, closure }
+import ./braids { Braid, closure, crumpled }
+import ./grid { Direction }
 import ./model { Model }
 import ./notation { read_model }
 import ./projection { Projection, project }
@@ -54,13 +55,92 @@ fn crossings_in(picture: [List<Char>]) -> List<(Int, Bool)> {
   found
 }
 
-test "the picture shows every connector, and just the recorded crossings" (braid: Braid, pick: u8) {
-  model = closure(braid)
-  seen = project(model, views[Int(pick) % views.size])
-  picture = drawn(model, seen).map(line => line.cut_text("   * loop").0.char_list())
+// Follows a rod from one connector to the next, where rows count from the top.
+fn far_end(picture: [List<Char>], start: Cell, direction: Direction, slope: Int) -> Cell {
+  (rise, run, symbols) = match direction.axis {
+    :x => (0, 1, "─ │")
+    :y => (1, 0, "│─")
+    :z => (1, slope, "/")
+  }
+
+  var cell = start
+  loop {
+    cell = Cell {
+      row: cell.row - direction.sign * rise,
+      column: cell.column + direction.sign * run,
+    }
+
+    symbol = picture[cell.row][cell.column]
+    if symbol is 'o' | '*' { return cell }
+    expect symbols.char_list().has(symbol)
+  }
+}
+
+// Matches the names in each row's margin with its stars, from left to right.
+fn starts_in(lines: [Text]) -> Map<Text, Cell> {
+  var starts = Map<Text, Cell>()
+  for row, line in lines {
+    parts = line.split_text("   * loop").list()
+    var stars = 0
+    for column, symbol in parts[0].char_list() {
+      if symbol != '*' { continue }
+      stars += 1
+      starts["loop{parts[stars]}"] = Cell { row, column }
+    }
+  }
+
+  starts
+}
+
+fn check_picture(model: Model, seen: Projection, slope: Int = 2) {
+  lines = drawn(model, seen)
+  picture = lines.map(line => line.cut_text("   * loop").0.char_list())
   expect picture.sum(row => row.count(cell => cell is 'o' | '*')) == model.rod_count()
+  expect picture.sum(row => row.count(cell => cell == '*')) == model.loops.size
   expect crossings_in(picture) == List.filled_by(seen.crossings.size, index => {
     over = seen.crossings[index].over
     (index + 1, model.loops[over.ring].rods[over.rod].axis() == seen.view.up.axis)
   })
+
+  starts = starts_in(lines)
+  var visited = Set<Cell>()
+  for ring in model.loops {
+    var cell = starts[ring.name]
+    for rod in ring.rods {
+      cell = far_end(picture, cell, seen.view.of(rod).direction(), slope)
+      visited.add(cell)
+    }
+
+    expect cell == starts[ring.name]
+  }
+
+  expect visited.size == model.rod_count()
+}
+
+test "the picture shows every rod and connector, and just the recorded crossings" (
+  braid: Braid,
+  seed: u32,
+  pick: u8,
+) {
+  for model in [closure(braid), crumpled(braid, seed)] {
+    check_picture(model, project(model, views[Int(pick) % views.size]))
+  }
+}
+
+test "loops that start in the same row are named from left to right" {
+  model = read_model("loop1 at 5,0,0: x+1 y+1 x-1 y-1\nloop2: x+1 y+1 z+1 x-1 y-1 z-1")
+  check_picture(model, project(model, each(views)))
+}
+
+test "labels of four digits cover no rod" {
+  var text = ""
+  for i in 0..16 {
+    text.add("loop{2 * i} at 0,{2 * i + 1},0: x+33 y+1 x-33 y-1\n")
+    text.add("loop{2 * i + 1} at {2 * i + 1},0,1: y+33 x+1 y-33 x-1\n")
+  }
+
+  grating = read_model(text)
+  seen = project(grating, views[0])
+  expect seen.crossings.size == 1024
+  check_picture(grating, seen, slope: 3)
 }

@@ -1,4 +1,4 @@
-import ./braids { Braid, closure }
+import ./braids { Braid, closure, crumpled }
 import ./grid { Point }
 import ./notation { read_model }
 
@@ -13,6 +13,12 @@ test "the clearest view avoids crossings that others have" {
   stacked = read_model("a: x+2 y+2 x-2 y-2\nb at 1,1,1: x+2 y+2 x-2 y-2")
   expect project(stacked, views[0]).crossings.size == 2
   expect clearest(stacked).crossings.is_empty()
+}
+
+test "no view has fewer crossings than the clearest" (braid: Braid, seed: u32) {
+  model = crumpled(braid, seed)
+  expect views.map(view => project(model, view).crossings.size).min()
+    == clearest(model).crossings.size
 }
 
 // Twice the signed area of a triangle, on a page with 1,000 units to the grid's one.
