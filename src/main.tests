@@ -54,6 +54,7 @@ test "a bad model exits with 1, and a bad command line with 2" with scenarios {
     expect run_command("--nonsense").exit_code == 2
     expect run_command("--rounds -1 oblong").exit_code == 2
     expect run_command("--help").stdout.contains("usage")
+    expect run_command("--help").stdout.contains("(200 by default)")
   })
 }
 

@@ -1,3 +1,5 @@
+import ./braids { Braid, crumpled }
+
 fn rewritten(text: Str) -> Text {
   write_model(read_model(text)).join("\n") catch e { "{e}" }
 }
@@ -37,6 +39,33 @@ test "coordinates reach 10^18 and no further" {
 
   beyond = each("a at 0,0,{-edge - 1}:", "x+{edge} x+1", "x+1 x+{Int.max_value()}")
   expect read_model(beyond) fails BadLine { number: 1, problem: :out_of_range }
+}
+
+test "the limit applies along every direction, to starts and to steps" {
+  direction = each(Direction.all)
+  edge = Point(0, 0, 0).moved(direction, 10.pow(18))
+  expect read_model("a at {edge}:") fails BadLine { problem: :no_steps(_), .. }
+
+  beyond = each("a at {edge.moved(direction)}:", "a at {edge}: {direction.label}1")
+  expect read_model(beyond) fails BadLine { number: 1, problem: :out_of_range }
+}
+
+test "a loop that ends a unit from its start, in any direction, isn't closed" {
+  extra = each(Direction.all)
+  expect read_model("x+2 y+2 z+2 x-2 y-2 z-2 {extra.label}1") fails BadLine {
+    problem: :not_closed(_, _, _),
+    ..,
+  }
+}
+
+test "a name can't be repeated after other loops" {
+  expect rewritten("a:\nb:\na:") == "line 3: there is already a loop named a"
+  expect rewritten("x+1\nb:\nloop:") == "line 3: there is already a loop named loop"
+}
+
+test "a model of several loops reads back as it was written" (braid: Braid, seed: u32) {
+  model = crumpled(braid, seed)
+  expect read_model(write_model(model).join("\n")) == model
 }
 
 test "damaged input is refused, or gives a model that reads back" (position: u16, new_byte: u8?) {
