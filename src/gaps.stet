@@ -76,7 +76,6 @@ fn Planes.renumbered_loop(self, ring: Loop) -> Loop {
   corners = ring.rods.map(rod => @renumbered(rod.from))
   prove every i, rod in ring.rods { leg(corners, i).axis() == rod.axis() } by {
     points_keep_their_order(self, rod.from, rod.to)
-    points_keep_their_order(self, rod.to, rod.from)
   }
 
   prove are_all_corners(corners)

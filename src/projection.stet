@@ -181,11 +181,12 @@ pub proof fn no_crossing_is_missed(
       }
   }
 
-  view_keeps_shape(model, seen.view, a, b, one, other)
   view_keeps_shape(model, seen.view, b, a, other, one)
   if is_joined_to(model, a, b) {
+    // Joined rods meet only at their connector.
     every_corner_is_clean(one, other, scale, across, up)
   } else if is_joined_to(model, b, a) {
+    // The same holds if the other rod comes first.
     every_corner_is_clean(other, one, scale, across, up)
   } else if one.axis() == :y and other.axis() == :x {
     every_view_is_clean(other, one, scale, across, up)
@@ -237,7 +238,6 @@ fn find_crossings(model: Model, view: View) -> List<Crossing> {
   (levels, uprights) = (rods_along(model, view, :x), rods_along(model, view, :y))
   var crossings = List<Crossing>()
   for i, (level_id, level) in levels {
-    invariant crossings.all_distinct(crossing => crossing)
     invariant every crossing: Crossing {
       crossings.has(crossing)
         == (is_crossing(model, view, crossing) and involves(crossing, levels[..i]))
@@ -280,8 +280,6 @@ fn rods_along(model: Model, view: View, page_axis: Axis) -> List<(RodId, Rod)> {
 
   var found = List<(RodId, Rod)>()
   for ring_index, ring in model.loops {
-    invariant lists_rods_before(model, view, page_axis, found, ring_index, 0)
-
     for rod_index, rod in ring.rods {
       invariant lists_rods_before(model, view, page_axis, found, ring_index, rod_index)
 

@@ -27,6 +27,7 @@ pub fn tighten(original: Model, rounds: Size, seed: Int) -> Model {
   start = close_gaps(original)
   var search = Search { tangle: Tangle.of(start), rng: random.new(seed), origin: proof_only(start) }
   for round in 0..=rounds {
+    // Every round goes on with the same tangle, so one run of moves leads to each candidate.
     invariant search.origin == start and (best == original or bends_into(original, best))
 
     if round > 0 { search.shake() }

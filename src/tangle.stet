@@ -138,7 +138,6 @@ fn Tangle.route_from(self, start: Point) -> List<Point> {
 
   var route: List<Point> = [start], point = @joints[start].next
   while point != start {
-    invariant route.first() == start
     invariant every i, from in route {
       takes_step(@joints, ring, Rod { from, to: route.get(i + 1) else point })
     }

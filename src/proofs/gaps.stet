@@ -13,22 +13,10 @@ pub proof fn planes_keep_their_order(planes: [Int], low: Int, high: Int) {
   claim rank(planes, low) < rank(planes, high)
 }
 
-proof fn ranks_compare_as_planes(planes: [Int], a: Int, b: Int) {
-  require planes.has(a), planes.has(b)
-
-  claim (a < b) == (rank(planes, a) < rank(planes, b))
-
-  if a != b { planes_keep_their_order(planes, min(a, b), max(a, b)) }
-}
-
 proof fn points_keep_their_order(planes: Planes, a: Point, b: Point) {
   require planes.hold(a), planes.hold(b)
 
   claim compare_alike(a, b, planes.renumbered(a), planes.renumbered(b))
-
-  ranks_compare_as_planes(planes.xs, a.x, b.x)
-  ranks_compare_as_planes(planes.ys, a.y, b.y)
-  ranks_compare_as_planes(planes.zs, a.z, b.z)
 }
 
 proof fn loops_keep_their_order(

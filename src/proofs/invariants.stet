@@ -50,7 +50,6 @@ proof fn passes_make_crossing(trips: [List<Pass>], crossing: Size, upper: Int, l
 proof fn all_passes_are_paired(seen: Projection) {
   claim are_paired(seen.passes)
 
-  prove has_no_repeats(seen.passes)
   prove every index, crossing in seen.crossings { is_crossed(seen.passes, index) } by {
     passes_make_crossing(seen.passes, index, crossing.over.ring, crossing.under.ring)
   }
@@ -62,11 +61,7 @@ proof fn own_passes_are_paired(seen: Projection, ring: Size) {
   claim are_paired([trip_alone(seen, ring)])
 
   trip = trip_alone(seen, ring)
-  prove trip.all_distinct(pass => pass)
-  prove has_no_repeats([trip])
   prove every pass in trip { is_crossed([trip], pass.crossing) } by {
-    prove seen.passes[ring].has(Pass { ..pass, is_over: true })
-    prove seen.passes[ring].has(Pass { ..pass, is_over: false })
     passes_make_crossing([trip], pass.crossing, 0, 0)
   }
 }
@@ -126,8 +121,6 @@ proof fn sum_of_arcs_met(
   if end.index > 0 {
     last = Place { ..end, index: end.index - 1 }
     sum_of_arcs_met(trips, colors, crossing, over, under, last)
-    prove pass_at(trips, last) is some(pass)
-      and (pass.crossing == crossing) == (last == over or last == under)
   } else if end.ring > 0 {
     sum_of_arcs_met(trips, colors, crossing, over, under, Place {
       ring: end.ring - 1,
@@ -177,17 +170,8 @@ proof fn sums_decide_colorings(
 
   if is_coloring(trips, colors) {
     prove every crossing, arcs in arcs_at { add_up_to_zero(arcs, colors) } by {
-      prove arcs == arcs_met(trips, crossing, trips.size, 0)
       if not is_crossed(trips, crossing) {
         only_crossings_have_arcs(trips, crossing, trips.size, 0)
-      }
-
-      prove every over: Place {
-        every under: Place {
-          if meet_at(trips, over, under, crossing) { add_up_to_zero(arcs, colors) }
-        }
-      } by {
-        sum_decides_crossing(trips, colors, crossing, over, under)
       }
     }
   } else if every _, arcs in arcs_at { add_up_to_zero(arcs, colors) } {

@@ -32,33 +32,7 @@ proof fn new_row_is_its_equation(
   claim now.are_solved_by(values)
     == (was.are_solved_by(values) and add_up_to_zero(unknowns, values))
 
-  count = now.unknown_count()
-  prove every row in 0..was.rows.size {
-    now.total(row, values, count) == was.total(row, values, count)
-  } by {
-    same_terms_same_total(was, now, row, values, count)
-  }
-
-  new_row_total(was, now, unknowns, values, count)
-  prove sum_below(unknowns, values, count) == unknowns.sum(unknown => value_of(values, unknown))
-}
-
-proof fn same_terms_same_total(
-  was: Equations,
-  now: Equations,
-  row: Int,
-  values: [Residue],
-  count: Int,
-) {
-  require every unknown in 0..count {
-    now.coefficient(row, unknown) == was.coefficient(row, unknown)
-  }
-
-  decreases count
-
-  claim now.total(row, values, count) == was.total(row, values, count)
-
-  if count > 0 { same_terms_same_total(was, now, row, values, count - 1) }
+  new_row_total(was, now, unknowns, values, now.unknown_count())
 }
 
 spec fn sum_below(unknowns: [Int], values: [Residue], limit: Int) -> Int {
@@ -89,19 +63,13 @@ proof fn new_row_total(
   if count > 0 {
     new_row_total(was, now, unknowns, values, count - 1)
     sum_below_next(unknowns, values, count - 1)
-    remainders_add(
-      now.total(was.rows.size, values, count - 1),
-      sum_below(unknowns, values, count - 1),
-      unknowns.count_of(count - 1),
-      value_of(values, count - 1),
-    )
   }
 }
 
 proof fn remainders_add(a: Int, b: Int, coefficient: Int, value: Int) {
   require a >= 0, b >= 0, a % 3 == b % 3, coefficient >= 0, 0 <= value <= 2
 
-  claim (a + (coefficient % 3) * value) % 3 == (b + coefficient * value) % 3 by { cases value }
+  claim (a + (coefficient % 3) * value) % 3 == (b + coefficient * value) % 3
 }
 
 // Whether the only change is that the row has gained a multiple of the terms that are done.
@@ -234,7 +202,6 @@ proof fn unknown_is_free(step: Elimination, values: [Residue], value: Residue) {
       == step.now.total(row, values, values.size)
   } by {
     prove step.now.coefficient(row, step.unknown) == 0
-    total_with_value(step.now, row, values, step.unknown, value, values.size)
   }
 }
 
@@ -396,6 +363,4 @@ proof fn powers_cancel(count: Int, whole: Int, rest: Int) {
   require rest <= whole, count * 3.power(whole - rest) == 3.power(whole)
 
   claim rest < 0 or count == 3.power(rest)
-
-  if rest >= 0 { power_of_sum(3, rest, whole - rest) }
 }

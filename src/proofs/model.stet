@@ -18,7 +18,7 @@ spec fn turns_at(stops: [Point], index: Int) -> Bool {
   0 <= index < stops.size and leg_before(stops, index).direction() != leg(stops, index).direction()
 }
 
-// Whether these are just the turns before `end`, in order.
+// Whether the corners are in order, and include every turn before `end`.
 spec fn lists_turns(stops: [Point], corners: [Size], end: Int) -> Bool {
   (every corner in corners { corner < end })
     and (every j in 0..corners.size {
@@ -38,17 +38,6 @@ spec fn walks(stops: [Point], start: Int, end: Int, step: Rod) -> Bool {
   }
 }
 
-proof fn rods_merge(first: Rod, second: Rod, step: Rod) {
-  require first.is_straight(),
-    second.is_straight(),
-    first.to == second.from,
-    first.direction() == second.direction()
-
-  spec whole = Rod { from: first.from, to: second.to }
-  claim whole.is_straight() and whole.direction() == second.direction()
-  claim whole.has_step(step) == (first.has_step(step) or second.has_step(step))
-}
-
 proof fn straight_run_is_one_rod(stops: [Point], start: Int, end: Int, step: Rod) {
   require follows_axes(stops), 0 <= start < end < 2 * stops.size
   require every i in start + 1..end { not turns_at(stops, in_first_lap(stops, i)) }
@@ -60,13 +49,7 @@ proof fn straight_run_is_one_rod(stops: [Point], start: Int, end: Int, step: Rod
   claim whole.has_step(step) == walks(stops, start, end, step)
 
   prove last == chord(stops, end - 1, end)
-  prove walks(stops, start, end, step)
-    == (walks(stops, start, end - 1, step) or last.has_step(step))
-  if start < end - 1 {
-    straight_run_is_one_rod(stops, start, end - 1, step)
-    prove not turns_at(stops, in_first_lap(stops, end - 1))
-    rods_merge(chord(stops, start, end - 1), last, step)
-  }
+  if start < end - 1 { straight_run_is_one_rod(stops, start, end - 1, step) }
 }
 
 // The stop at which that many rods end.

@@ -72,7 +72,6 @@ proof fn laid_rods_trace_model(joints: Map<Point, Joint>, model: Model) {
       if each.has_step(step) { takes_step(joints, ring, step) }
     }
   } by {
-    prove leaves(each.rods[rod_with(each, step)], step.from)
     joint = joints[step.from]
     one_step_leaves_point(model, ring, step, joint.ring, Rod { ..step, to: joint.next })
   }
@@ -125,7 +124,6 @@ proof fn traced_loops_are_in_one_piece(joints: Map<Point, Joint>, model: Model) 
       side.has(point) == side.has(model.loops[joint.ring].rods[0].from)
     } by {
       (ring, step) = (model.loops[joint.ring], Rod { from: point, to: joint.next })
-      prove ring.has_step(step)
       loop_is_on_one_side(ring, side, rod_with(ring, step), point)
     }
   }
@@ -168,19 +166,13 @@ proof fn side_divides_no_loop(
   prove side.has(far_to) == side.has(far_from)
   prove every point, _ in now { earlier.has(point) == side.has(point) }
   prove every point, joint in was { earlier.has(point) == earlier.has(joint.next) } by {
-    prove is_unbroken_at(was, point)
     prove now.get(point) == rerouted(was, square, point)
   }
 
-  prove cuts_no_strand(was, earlier)
-  prove divides_no_loop(was, earlier)
   prove every point, joint in now {
     any origin, other in was {
       other.ring == joint.ring and earlier.has(origin) == side.has(point)
     }
-  } by {
-    origin = if was.has(point) { point } else { from }
-    prove was[origin].ring == joint.ring and earlier.has(origin) == side.has(point)
   }
 }
 
@@ -198,16 +190,13 @@ proof fn route_is_whole_loop(tangle: Tangle, ring: Int, route: [Point]) {
   }
 
   (joints, side) = (tangle.joints, SpecSet.of(route))
-  prove every i in 0..route.size { are_neighbors(route[i], leg(route, i).to) } by {
-    prove is_unbroken_at(joints, route[i])
-  }
+  prove every i in 0..route.size { are_neighbors(route[i], leg(route, i).to) }
 
   prove every i in 0..route.size {
     every step: Rod { leg(route, i).has_step(step) == (step == leg(route, i)) }
   }
 
   prove every point, joint in joints { side.has(point) == side.has(joint.next) } by {
-    if route.find_where(each => each == point) is some(i) { prove leg(route, i).to == joint.next }
     if route.find_where(each => each == joint.next) is some(i) {
       arriving = leg(route, if i == 0 { route.size - 1 } else { i - 1 })
       prove is_unbroken_at(joints, point) and is_unbroken_at(joints, arriving.from)
