@@ -35,6 +35,17 @@ fn View.place(self, point: Point) -> Point {
   Point(point.toward(@right), point.toward(@up), point.toward(@away))
 }
 
+// What the legend says of a view is true of the rods that are drawn in it.
+pub proof fn view_keeps_directions(view: View, rod: Rod) {
+  require rod.is_straight()
+
+  claim if view.of(rod) returns seen {
+    (seen.direction() == :east) == (rod.direction() == view.right)
+      and (seen.direction() == :north) == (rod.direction() == view.up)
+      and (seen.direction() == :up) == (rod.direction() == view.away)
+  }
+}
+
 // A position along one side of the page: a grid coordinate, and then the depth that shifts it.
 pub type Offset = (Int, Int)
 pub data Spot { across: Offset, up: Offset }
