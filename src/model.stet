@@ -111,7 +111,7 @@ pub type Model { pub readonly loops: List<Loop> }
   claim never_touch(@loops)
 
 // No two rods share a point, unless a connector joins them.
-pub spec fn never_touch(loops: [Loop]) -> Bool {
+spec fn never_touch(loops: [Loop]) -> Bool {
   every a in 0..loops.size {
     avoids_itself(loops[a].rods)
       and every b in 0..a { avoid_each_other(loops[a].rods, loops[b].rods) }
@@ -132,7 +132,7 @@ spec fn avoid_each_other(rods: [Rod], others: [Rod]) -> Bool {
   }
 }
 
-pub spec fn are_apart(rod: Rod, other: Rod) -> Bool {
+spec fn are_apart(rod: Rod, other: Rod) -> Bool {
   every point: Point { not (lies_on(point, rod) and lies_on(point, other)) }
 }
 

@@ -1,8 +1,8 @@
 // The crossings of a model in one view, and the order in which each loop meets them.
 part proofs/projection
 
-import ./grid { Axis, Direction, Point, Rod, lies_on }
-import ./model { Model, are_apart, following }
+import ./grid { Axis, Rod }
+import ./model { Model, following }
 import ./view {
   Spot, View, covers, crossing_spot, every_corner_is_clean, every_view_is_clean, is_drawn_at,
   is_slight_tilt, is_spot_at, views,
@@ -30,7 +30,7 @@ pub type Projection {
   claim has_each_pass_once(@passes, @crossings)
 
 // Each crossing is passed once above and once below, by the loops that those rods belong to.
-pub spec fn has_each_pass_once(passes: [List<Pass>], crossings: [Crossing]) -> Bool {
+spec fn has_each_pass_once(passes: [List<Pass>], crossings: [Crossing]) -> Bool {
   every ring, trip in passes {
     trip.all_distinct(pass => pass) and every pass: Pass {
       trip.has(pass)

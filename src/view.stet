@@ -3,7 +3,7 @@
 // Seen straight down an axis, rods hide each other. So a view is tilted very slightly, which shifts
 // what's deeper up and to the right. The shift is less than any distance on the grid, so depth only
 // breaks ties, and places on the page can be compared exactly, as pairs of whole numbers.
-import ./grid { Axis, Direction, Point, Rod, is_between }
+import ./grid { Direction, Point, Rod, is_between }
 
 // The directions that point right and up on the page, and into it.
 pub data View { right: Direction, up: Direction, away: Direction }
