@@ -8,7 +8,8 @@
 ## Rules that must always hold
 1. A model is accepted only if every loop closes and no two strands touch, and the model that's
    printed is as sound as the one that came in.
-2. A move is accepted only if it sweeps through no other strand.
+2. A move is accepted only if it sweeps through no other strand. The only other change on the way
+   to the printed model is closing gaps, which keeps every connector's order along each axis.
 3. The crossings come from a clean view, in which strands only meet by passing squarely over each
    other, and none is missed.
 4. Linking numbers and coloring counts are exact, and the same before and after.
