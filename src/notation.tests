@@ -101,3 +101,8 @@ test "a closed walk is accepted just if it visits no point twice" (walk: List<Di
   expect is_simple and model.length() == visited.size
   expect read_model(write_model(model).join("\n")) == model
 }
+
+test "a comment ends at a carriage return, and doesn't swallow the next loop" {
+  expect rewritten("a: x+2 y+2 x-2 y-2 # flat\rb at 1,1,-1: z+2 y+2 z-2 y-2\r")
+    == "a at 0,0,0: x+2 y+2 x-2 y-2\nb at 1,1,-1: z+2 y+2 z-2 y-2"
+}
