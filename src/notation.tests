@@ -106,3 +106,27 @@ test "a comment ends at a carriage return, and doesn't swallow the next loop" {
   expect rewritten("a: x+2 y+2 x-2 y-2 # flat\rb at 1,1,-1: z+2 y+2 z-2 y-2\r")
     == "a at 0,0,0: x+2 y+2 x-2 y-2\nb at 1,1,-1: z+2 y+2 z-2 y-2"
 }
+
+// Every way to end a line that Unicode has.
+table Ending     | symbols: Str {
+  line_feed      | "\n"
+  cr_lf          | "\r\n"
+  cr             | "\r"
+  vertical_tab   | "\u{b}"
+  form_feed      | "\u{c}"
+  next_line      | "\u{85}"
+  line_separator | "\u{2028}"
+  paragraph      | "\u{2029}"
+}
+
+test "every line is read and counted, however it ends" (lines: List<(Bool, Ending)>) {
+  var text = ""
+  for index, (has_comment, ending) in lines {
+    comment = if has_comment { "# not: x+1" } else { "" }
+    text.add("ring{index} at 0,0,{index}: x+1 y+1 x-1 y-1{comment}{ending.symbols}")
+  }
+
+  expect read_model("{text}last at 5,5,5: x+1 y+1 x-1 y-1").loops.map(ring => ring.name)
+    == List.filled_by(lines.size, index => "ring{index}") + ["last"]
+  expect rewritten("{text}last:") == "line {lines.size + 1}: last has no steps"
+}
