@@ -1,4 +1,5 @@
 // Reads and writes models as text, such as `ring at 0,0,0: x+2 y+2 x-2 y-2`.
+import unicode
 import ./grid { Direction, Point }
 import ./model { Loop, Model }
 
@@ -41,7 +42,8 @@ type Draft { name: Text, line_number: Int, stops: List<Point> = [], end: Point }
 
 pub fn read_model(text: Str) -> Model {
   var drafts = List<Draft>()
-  for index, line in text.trim_prefix("\u{feff}").lines() {
+  plain = text.trim_prefix("\u{feff}").replace("\r\n", "\n")
+  for index, line in unicode.split_where(plain, is_line_break) {
     number = index + 1
     read_line(edit drafts, line.cut('#').0, number) catch problem {
       fail BadLine { number, problem }
@@ -50,6 +52,10 @@ pub fn read_model(text: Str) -> Model {
 
   if drafts.is_empty() { fail NoLoops {} }
   Model.of(drafts.map(draft => draft.closed()))
+}
+
+fn is_line_break(symbol: Char) -> Bool {
+  symbol is '\n' | '\r' | '\u{b}' | '\u{c}' | '\u{85}' | '\u{2028}' | '\u{2029}'
 }
 
 // A heading starts a loop, and steps add to the latest one. The first loop needs no heading.
