@@ -130,3 +130,11 @@ test "every line is read and counted, however it ends" (lines: List<(Bool, Endin
     == List.filled_by(lines.size, index => "ring{index}") + ["last"]
   expect rewritten("{text}last:") == "line {lines.size + 1}: last has no steps"
 }
+
+test "any kind of space separates words, so a loop starts where its heading says" {
+  space =
+    each("\t", "\u{a0}", "\u{1680}", "\u{2003}", "\u{2009}", "\u{202f}", "\u{205f}", "\u{3000}")
+  (heading, steps) = ("blue at 3, 2, -2:", " z+4 y+5 z-4 y-5")
+  expect read_model(heading.replace(" ", space) + steps).loops[0].rods[0].from == Point(3, 2, -2)
+  expect read_model((heading + steps).replace(" ", space)) == read_model(heading + steps)
+}
