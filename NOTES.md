@@ -24,6 +24,7 @@
   starting points. A model that isn't improved stays where it was.
 - Steps that carry straight on are one rod. A step that doubles back counts as touching.
 - A line, and so a comment, ends at any of Unicode's line breaks, such as a carriage return alone.
+- Any of Unicode's spaces separates words, including a no-break space.
 - The first loop may go without a heading, and is then named `loop`. Two loops can't share a name.
 - Coordinates have to stay within 10^18 of 0, so that their differences fit in 64 bits.
 - Coloring counts include the three colorings that use a single color.

@@ -67,7 +67,7 @@ fn read_line(edit drafts: List<Draft>, line: Str, line_number: Int) {
     drafts.push(draft)
   }
 
-  for word in (after else before).words() {
+  for word in unicode.words(after else before) {
     if drafts.is_empty() {
       drafts.push(Draft { name: "loop", line_number, end: Point(0, 0, 0) })
     }
@@ -77,7 +77,7 @@ fn read_line(edit drafts: List<Draft>, line: Str, line_number: Int) {
 }
 
 fn read_heading(heading: Str, line_number: Int) -> Draft {
-  words = heading.words().list()
+  words = unicode.words(heading)
   start = match words {
     [_] => Point(0, 0, 0)
     [_, "at", ..] => read_point(words[2..].join(" "))
