@@ -138,3 +138,14 @@ test "any kind of space separates words, so a loop starts where its heading says
   expect read_model(heading.replace(" ", space) + steps).loops[0].rods[0].from == Point(3, 2, -2)
   expect read_model((heading + steps).replace(" ", space)) == read_model(heading + steps)
 }
+
+fn two_loops(first: Str, second: Str) -> Text {
+  "{first}: x+1 y+1 x-1 y-1\n{second} at 0,0,1: x+1 y+1 x-1 y-1"
+}
+
+test "a name can't be repeated behind the byte order mark of a file that was joined on" {
+  expect read_model(two_loops("red", "\u{feff}red")) fails BadLine {
+    problem: :repeated_name(_),
+    ..,
+  }
+}
