@@ -149,3 +149,35 @@ test "a name can't be repeated behind the byte order mark of a file that was joi
     ..,
   }
 }
+
+// Two ways to type each letter, which are printed alike.
+table Letter | composed: Str | decomposed: Str {
+  small      | "e"           | "e"
+  capital    | "E"           | "E"
+  acute      | "\u{e9}"      | "e\u{301}"
+  angstrom   | "\u{212b}"    | "A\u{30a}"
+  hangul     | "\u{ac00}"    | "\u{1100}\u{1161}"
+}
+
+table Unseen       | symbols: Str {
+  nothing          | ""
+  soft_hyphen      | "\u{ad}"
+  zero_width_space | "\u{200b}"
+  word_joiner      | "\u{2060}"
+  byte_order_mark  | "\u{feff}"
+}
+
+test "names clash just if they're printed alike" (
+  start: List<(Unseen, Letter)>,
+  a: Letter,
+  b: Letter,
+) {
+  first = start.map(((_, letter)) => letter.composed).join("") + a.composed
+  second =
+    start.map(((unseen, letter)) => unseen.symbols + letter.decomposed).join("") + b.decomposed
+  if a == b {
+    expect read_model(two_loops(first, second)) fails BadLine { problem: :repeated_name(_), .. }
+  } else {
+    expect read_model(two_loops(first, second)).loops.map(ring => ring.name) == [first, second]
+  }
+}
