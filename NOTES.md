@@ -25,7 +25,9 @@
 - Steps that carry straight on are one rod. A step that doubles back counts as touching.
 - A line, and so a comment, ends at any of Unicode's line breaks, such as a carriage return alone.
 - Any of Unicode's spaces separates words, including a no-break space.
-- The first loop may go without a heading, and is then named `loop`. Two loops can't share a name.
+- The first loop may go without a heading, and is then named `loop`.
+- Two loops can't share a name. Capitals and accents make names different, but invisible characters
+  and the way that an accent is encoded don't.
 - Coordinates have to stay within 10^18 of 0, so that their differences fit in 64 bits.
 - Coloring counts include the three colorings that use a single color.
 - The crossings are those of the clearest of twelve views along the axes, so there may be more than

@@ -38,7 +38,12 @@ pub NoLoops is Shown {
 }
 
 // A loop that's being read. `stops` has the point that each step started from.
-type Draft { name: Text, line_number: Int, stops: List<Point> = [], end: Point }
+type Draft { name: Text, name_as_seen: Text, line_number: Int, stops: List<Point> = [], end: Point }
+
+fn Draft.new(name: Str, line_number: Int, start: Point) -> Draft {
+  visible = unicode.split_where(name, unicode.is_default_ignorable).join("")
+  Draft { name, name_as_seen: unicode.nfc(visible), line_number, end: start }
+}
 
 pub fn read_model(text: Str) -> Model {
   var drafts = List<Draft>()
@@ -63,14 +68,15 @@ fn read_line(edit drafts: List<Draft>, line: Str, line_number: Int) {
   (before, after) = line.cut(':')
   if after is not none {
     draft = read_heading(before, line_number)
-    if drafts.any(other => other.name == draft.name) { fail Problem.repeated_name(draft.name) }
+    if drafts.any(other => other.name_as_seen == draft.name_as_seen) {
+      fail Problem.repeated_name(draft.name)
+    }
+
     drafts.push(draft)
   }
 
   for word in unicode.words(after else before) {
-    if drafts.is_empty() {
-      drafts.push(Draft { name: "loop", line_number, end: Point(0, 0, 0) })
-    }
+    if drafts.is_empty() { drafts.push(Draft("loop", line_number, Point(0, 0, 0))) }
 
     drafts[drafts.size - 1].add_step(word)
   }
@@ -85,7 +91,7 @@ fn read_heading(heading: Str, line_number: Int) -> Draft {
   }
 
   if words[0].chars.any(c => c.is_unsafe_to_print()) { fail Problem.bad_heading }
-  Draft { name: words[0], line_number, end: start }
+  Draft(words[0], line_number, start)
 }
 
 fn read_point(text: Str) -> Point {
