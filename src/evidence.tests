@@ -115,3 +115,8 @@ test "the table has rows about pairs only if there are several loops" {
 test "a count too large for 64 bits is still exact" {
   expect count(Colorings { exponent: 50 }) == "717897987691852588770249"
 }
+
+test "a ring that lies far from a link isn't called linked along with it" {
+  model = read_model("free: x+1 y+1 x-1 y-1\n{distant_borromean_rings}")
+  expect verdicts(model)[4..] == ["Some or all of the loops are linked"]
+}
