@@ -65,6 +65,17 @@ test "two loops that lie apart are never called linked" (one: Braid, other: Brai
   }
 }
 
+test "a free loop is left out of every link that's reported" (braid: Braid, is_borromean: Bool) {
+  others = closure(if is_borromean { braids.borromean_rings } else { braid }).loops
+  free = read_model("free at -9,-9,-9: x+1 y+1 x-1 y-1").loops
+  model = Model.of(each(free + others, others + free))
+  for verdict in verdicts(model)[model.loops.size..] {
+    names_two_others =
+      verdict.words().list() is [a, "and", b, "are", "linked"] and a != "free" and b != "free"
+    expect names_two_others or verdict == no_link_shown or verdict.starts_with("Some or all ")
+  }
+}
+
 test "the table shows each side's own numbers" {
   (linked, apart) = (closure([-2, -2]), closure([2, -2]))
   table_text = comparison(linked, Invariants.of(clearest(linked)), Invariants.of(clearest(apart)))
