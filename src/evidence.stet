@@ -65,11 +65,14 @@ pub fn conclusions(model: Model, found: Invariants) -> List<Text> {
   if model.loops.size > 1 and found.linking_numbers.is_empty() {
     // Loops that lie apart are colored independently, so their counts multiply.
     if_apart = Colorings { exponent: found.loop_colorings.sum(each => each.exponent) }
+    reason = "if they all came apart, they would have {count(if_apart)} colorings."
     lines.push(
       if found.model_colorings == if_apart {
         no_link_shown
+      } else if model.loops.size == 2 {
+        "The loops are linked: {reason}"
       } else {
-        "The loops are linked: if they all came apart, they would have {count(if_apart)} colorings."
+        "Some or all of the loops are linked: {reason}"
       }
     )
   }

@@ -28,15 +28,15 @@ test "colorings show that a trefoil is knotted, and can't decide a figure eight"
 test "each loop is judged by its own colorings" {
   rings = ["red", "green", "blue"].map(name => "{name} is undecided")
   expect verdicts(read_model("{trefoil}{distant_borromean_rings}"))
-    == ["trefoil is knotted"] + rings + ["The loops are linked"]
+    == ["trefoil is knotted"] + rings + ["Some or all of the loops are linked"]
   expect verdicts(read_model("{distant_borromean_rings}\n{trefoil}"))
-    == rings + ["trefoil is knotted", "The loops are linked"]
+    == rings + ["trefoil is knotted", "Some or all of the loops are linked"]
 }
 
 test "a link that only colorings show is compared with the product of its loops' counts" {
   model = read_model("{trefoil}{distant_borromean_rings}")
   expect conclusions(model, Invariants.of(clearest(model))).last()
-    == "The loops are linked: if they all came apart, they would have {9 * 3 * 3 * 3} colorings."
+    == "Some or all of the loops are linked: if they all came apart, they would have {9 * 3 * 3 * 3} colorings."
 }
 
 test "only the neighbors in a chain are called linked" {
@@ -46,7 +46,8 @@ test "only the neighbors in a chain are called linked" {
 
 test "a link shows in its linking number, or else in its colorings" {
   expect verdicts(closure(braids.hopf_link))[2..] == ["loop1 and loop2 are linked"]
-  expect verdicts(closure(braids.borromean_rings))[3..] == ["The loops are linked"]
+  expect verdicts(closure([1, 1, -2, 1, -2]))[2..] == ["The loops are linked"]  // Whitehead's link.
+  expect verdicts(closure(braids.borromean_rings))[3..] == ["Some or all of the loops are linked"]
 }
 
 test "two knots side by side aren't called linked" {

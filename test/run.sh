@@ -26,7 +26,7 @@ expect_text out 'trefoil is knotted'
 
 expect_exit 0 "$PROGRAM" "$examples/borromean-rings.txt"
 expect_text out 'After:  36 units, 12 rods'
-expect_text out 'The loops are linked'
+expect_text out 'Some or all of the loops are linked'
 
 echo 'x+2 y+1 x-1 y-2 x-1 y+1' > in
 expect_exit 1 "$PROGRAM" in
