@@ -58,3 +58,12 @@ test "tightening keeps what colorings can't see: handedness, and knots that have
   expect finer_invariants(tighten(original, 3, seed: 1).loops[0])
     == finer_invariants(original.loops[0])
 }
+
+test "a tight model at twice its size comes back with no more units or rods than it had" {
+  doubled = read_model("""
+    knot at 0,2,2: y+2 x+6 z-2 y+4 z+4 y-8 x-4 y+6 z+2 x+6 z-4 x-4 z-2 y-4 z+6 x-4 z-4
+    ring at 10,10,8: y+2 z+2 y-2 z-2
+    """)
+  tight = tighten(doubled, each(0, 1), seed: 1)
+  expect (tight.length(), tight.rod_count()) == (40, 21)
+}
