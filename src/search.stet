@@ -20,6 +20,10 @@ pub fn tighten(original: Model, rounds: Size, seed: Int) -> Model {
   claim result == original
     or (result.length(), result.rod_count()) < (original.length(), original.rod_count())
 
+  // The search never does worse than just closing the gaps.
+  spec closed = close_gaps(original)
+  claim (result.length(), result.rod_count()) <= (closed.length(), closed.rod_count())
+
   // No strand has passed through another.
   claim result == original or bends_into(original, result)
 
