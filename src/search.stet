@@ -27,9 +27,10 @@ pub fn tighten(original: Model, rounds: Size, seed: Int) -> Model {
   // No strand has passed through another.
   claim result == original or bends_into(original, result)
 
-  var best = copy original
   start = close_gaps(original)
+  var best = if is_shorter(start, original) { start } else { original }
   var search = Search { tangle: Tangle.of(start), rng: random.new(seed), origin: proof_only(start) }
+  prove Bending { start, tangle: search.tangle, end: start }.leads(original, start)
   for round in 0..=rounds {
     // Every round goes on with the same tangle, so one run of moves leads to each candidate.
     invariant search.origin == start and (best == original or bends_into(original, best))
@@ -41,14 +42,16 @@ pub fn tighten(original: Model, rounds: Size, seed: Int) -> Model {
     bent = search.tangle.to_model()
     candidate = close_gaps(bent)
     prove Bending { start, tangle: search.tangle, end: bent }.leads(original, candidate)
-    if (candidate.length(), candidate.rod_count()) < (best.length(), best.rod_count()) {
-      best = candidate
-    }
+    if is_shorter(candidate, best) { best = candidate }
 
     if best.loops.all(ring => ring.length() == 4) { break }
   }
 
   best
+}
+
+fn is_shorter(model: Model, other: Model) -> Bool {
+  (model.length(), model.rod_count()) < (other.length(), other.rod_count())
 }
 
 // Whether the second model comes from the first by just safe moves, and changing the widths of
