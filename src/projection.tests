@@ -1,3 +1,4 @@
+import tasks
 import ./braids { Braid, closure, crumpled }
 import ./grid { Point }
 import ./notation { read_model }
@@ -13,6 +14,12 @@ test "the clearest view avoids crossings that others have" {
   stacked = read_model("a: x+2 y+2 x-2 y-2\nb at 1,1,1: x+2 y+2 x-2 y-2")
   expect project(stacked, views[0]).crossings.size == 2
   expect clearest(stacked).crossings.is_empty()
+}
+
+test "a stack of rings takes no memory for the crossings of views that aren't used" {
+  stack = read_model(List.filled_by(300, i => "ring{i} at 0,0,{i}: x+1 y+1 x-1 y-1").join("\n"))
+  limits = tasks.Limits { memory: 1 << 20 }
+  expect tasks.isolated(limits: limits, () => clearest(stack).crossings.size) == 0
 }
 
 test "no view has fewer crossings than the clearest" (braid: Braid, seed: u32) {
