@@ -3,6 +3,7 @@ import tasks
 import ./braids { Braid, closure }
 import ./grid { Direction, Point, Rod }
 import ./projection { project }
+import ./search { tighten }
 import ./view { View, views }
 
 test "no report is made on a model whose knot has changed" {
@@ -121,4 +122,21 @@ test "a knot with crossings of both signs has the right table in every view" {
 
 test "the table of crossings follows the right-hand rule" (braid: Braid, pick: u8) {
   check_crossing_table(closure(braid), views[Int(pick) % views.size])
+}
+
+test "a whole run on stacked rings takes a few KB for each, whichever way they face" {
+  (direction, steps) = each(
+    (Direction.east, "y+1 z+2 y-1 z-2"),
+    (Direction.north, "z+1 x+2 z-1 x-2"),
+    (Direction.up, "x+1 y+2 x-1 y-2"),
+  )
+
+  rings =
+    List.filled_by(each(200, 400), i => "ring{i} at {Point(0, 0, 0).moved(direction, i)}: {steps}")
+  lines = tasks.isolated(limits: tasks.Limits { memory: 8000 * rings.size }, () => {
+    stack = notation.read_model(rings.join("\n"))
+    written(Report(stack, tighten(stack, 0, seed: 1)))
+  })
+
+  expect lines.count(line => line.contains("is unknotted")) == rings.size
 }
