@@ -84,8 +84,16 @@ spec fn reaches_first(rod: Rod, spot: Spot, later: Spot) -> Bool {
 pub fn clearest(model: Model) -> Projection {
   claim result.shows(model)
 
-  best = views.min_by(view => find_crossings(model, view).size) else panic("there are views")
+  best = views.min_by(view => count_crossings(model, view)) else panic("there are views")
   project(model, best)
+}
+
+// A poor view can have a crossing for every two rods, which is too many to store.
+fn count_crossings(model: Model, view: View) -> Int {
+  (levels, uprights) = (rods_along(model, view, :x), rods_along(model, view, :y))
+  levels.sum(
+    ((_, level)) => uprights.count(((_, upright)) => crossing_spot(level, upright) is not none)
+  )
 }
 
 pub fn project(model: Model, view: View) -> Projection {
