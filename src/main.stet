@@ -16,6 +16,16 @@ data Options {
 
 Options is cli.Cli { file as "FILE" }
 
+// Every model that's printed has had its numbers compared, whatever the options.
+claim before Console.print(_) { Report.new returned _ }
+claim never uses Stdout except [Console.print, cli.read, cli.report]
+
+// They're compared between the model that was read and the search's result for it.
+claim before Report.new(given, tightened) {
+  (any notation.read_model(_) returned model { model == given })
+    and any search.tighten(start, _, _) returned end { start == given and end == tightened }
+}
+
 fn report_error(exit_code: u8, message: Str) -> u8 {
   io.report(exit_code, "tighten: {system.unquoted_line(message)}")
 }
