@@ -3,7 +3,14 @@
 ## Open questions
 - What is "a simple square"? Here it's a loop of four equal rods, of any size, in the printed model.
   So a ring that another ring holds open at 2 by 2 is called unknotted, and one that's held open as
-  an oblong gets no verdict.
+  an oblong is undecided, even if it came in as a square. So are all three Borromean rings. Calling
+  any rectangle unknotted would be sound, but the spec says a square.
+- Should a heading such as `3,2,-2:` or `blue(3,2,-2):` be refused? Without `at`, it's a name, and
+  the loop starts at 0,0,0. Refusing it would catch a forgotten `at`, but also knots' usual names,
+  such as `P(-2,3,7)`.
+- Should colorings be used to say which loops are linked? Here they're counted only for each loop
+  and for all together, and give a verdict on links only if every linking number is 0. So Borromean
+  rings beside a linked pair get none. Counting them for smaller groups would say more.
 
 ## Rules that must always hold
 1. A model is accepted only if every loop closes and no two strands touch, and the model that's

@@ -35,5 +35,8 @@ expect_text err 'loop touches itself at 1,0,0'
 expect_exit 2 "$PROGRAM" missing
 expect_text err 'no such file or folder'
 
+expect_exit 101 sh -c '"$0" "$1" > /dev/full' "$PROGRAM" "$examples/two-rings.txt"
+expect_text err "couldn't write its standard output"
+
 expect_exit 0 "$PROGRAM" --help
 expect_text out usage
