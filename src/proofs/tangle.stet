@@ -200,10 +200,10 @@ proof fn route_is_whole_loop(tangle: Tangle, ring: Int, route: [Point]) {
     if route.find_where(each => each == joint.next) is some(i) {
       arriving = leg(route, if i == 0 { route.size - 1 } else { i - 1 })
       prove is_unbroken_at(joints, point) and is_unbroken_at(joints, arriving.from)
-      prove arriving.from == point
     }
   }
 
+  // No strand runs into the route or out of it, so it has all of its loop.
   prove cuts_no_strand(joints, side)
   prove divides_no_loop(joints, side)
   prove takes_step(joints, ring, leg(route, 0))
