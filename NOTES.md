@@ -1,16 +1,10 @@
 # Notes
 
 ## Open questions
-- What is "a simple square"? Here it's a loop of four equal rods, of any size, in the printed model.
-  So a ring that another ring holds open at 2 by 2 is called unknotted, and one that's held open as
-  an oblong is undecided, even if it came in as a square. So are all three Borromean rings. Calling
-  any rectangle unknotted would be sound, but the spec says a square.
-- Should a heading such as `3,2,-2:` or `blue(3,2,-2):` be refused? Without `at`, it's a name, and
-  the loop starts at 0,0,0. Refusing it would catch a forgotten `at`, but also knots' usual names,
-  such as `P(-2,3,7)`.
-- Should colorings be used to say which loops are linked? Here they're counted only for each loop
-  and for all together, and give a verdict on links only if every linking number is 0. So Borromean
-  rings beside a linked pair get none. Counting them for smaller groups would say more.
+- Which shape of a loop is "tightened alone"? Here it's the one that was given, with the same rounds
+  and seed, so the verdict can be reproduced by running that loop by itself. Starting from its shape
+  in the tightened model as well might settle a few more, but could take three times as long as the
+  ordinary report, where the ticket allows about two.
 
 ## Rules that must always hold
 1. A model is accepted only if every loop closes and no two strands touch, and the model that's
@@ -22,8 +16,18 @@
 4. Linking numbers and coloring counts are exact, and the same before and after.
 5. A loop is called unknotted only when it has been reduced to a simple square.
 6. The printed model is never longer than the one that came in.
+7. Loops are called held together only if they can't be pulled apart, and are put in different parts
+   only if they can. Every loop is in exactly one part.
+8. A loop's polynomial is exact, and the same however the model is bent, moved or tightened.
+9. With the same rounds and seed, `--identify` gives every loop that the ordinary report calls
+   knotted or unknotted that verdict, and puts every pair that it calls linked in one group.
 
 ## Other rules
+- A simple square is four equal rods of any size. An oblong isn't one.
+- A wall stands between two neighboring planes of the grid, so none fits between loops that reach
+  the same plane.
+- A loop that only becomes a 1 by 1 square when it's tightened alone isn't free for that reason.
+- Parts are split in the given model and the tightened one, and aren't tightened again.
 - "Shorter" means fewer units over all the loops, and then fewer rods. So a shorter model may have
   more rods, and one of its loops may have grown.
 - The same model, rounds and seed always give the same report.
