@@ -1,14 +1,13 @@
 // What the invariants show about a model, in a table and in words.
 import big { Nat }
 import unicode
-import ./grid { Rod }
 import ./invariants { Colorings, Invariants }
-import ./model { Loop, Model }
+import ./model { Loop, Model, is_square }
 
-table Verdict | wording: Str {
-  unknotted   | "is unknotted: it has been reduced to a simple square."
-  knotted     | "is knotted: it has more than the 3 colorings of a plain ring."
-  undecided   | "is undecided: it didn't become a square, and its colorings show no knot."
+pub table Verdict | wording: Str {
+  unknotted       | "is unknotted: it has been reduced to a simple square."
+  knotted         | "is knotted: it has more than the 3 colorings of a plain ring."
+  undecided       | "is undecided: it didn't become a square, and its colorings show no knot."
 }
 
 fn judge(ring: Loop, colorings: Colorings) -> Verdict {
@@ -16,20 +15,8 @@ fn judge(ring: Loop, colorings: Colorings) -> Verdict {
   claim (result == :unknotted) == is_square(ring)
   claim (result == :knotted) == (not is_square(ring) and colorings.exponent > 1)
 
-  if ring.rods is [first, second, _, _] and first.length() == second.length() { return :unknotted }
+  if ring.is_simple_square() { return :unknotted }
   if colorings.exponent > 1 { :knotted } else { :undecided }
-}
-
-spec fn is_square(ring: Loop) -> Bool {
-  ring.rods is [a, b, c, d]
-    and a.axis() != b.axis()
-    and c.direction() == a.direction().opposite()
-    and d.direction() == b.direction().opposite()
-    and every side in [b, c, d] { span(side) == span(a) }
-}
-
-spec fn span(rod: Rod) -> Int {
-  (rod.to.x - rod.from.x).abs() + (rod.to.y - rod.from.y).abs() + (rod.to.z - rod.from.z).abs()
 }
 
 const no_link_shown = "Neither count shows a link, which doesn't prove that the loops come apart."

@@ -12,7 +12,8 @@ data Options {
   rounds: Size = 200,     // how many times to loosen the model and pull it tight again
   seed: Int = 1,          // another seed tries other moves
   steps: Bool,            // print only the tightened steps, which can be read back in
-}
+  identify: Bool,         // print only what each loop is, and which loops hold together
+} where not (identify and steps), "--identify can't be used with --steps"
 
 Options is cli.Cli { file as "FILE" }
 
@@ -44,6 +45,8 @@ fn main() -> u8 {
   report = Report(original, tight)
   if options.steps {
     for line in report.steps() { Console.print(line) }
+  } else if options.identify {
+    for line in report.identification(options.rounds, options.seed) { Console.print(line) }
   } else {
     report.write(line => Console.print(line))
   }

@@ -41,6 +41,24 @@ test "--rounds and --seed reach the search" with scenarios {
   })
 }
 
+test "--identify gives a knot's verdict and polynomial" with scenarios {
+  eight = "eight at 0,0,2: x+2 y+3 z+2 x-1 y-2 z-4 y+2 z+3 y-1 x+2 z-2 x-3 z+1 y-2\n"
+  with_tool(() => {
+    expect run_command("--identify --rounds 1", input: eight)
+      == CommandResult { stdout: "eight: knotted, polynomial -1 3 -1\n" }
+  })
+}
+
+test "--identify refuses a bad model, and can't go with --steps" with scenarios {
+  with_tool(() => {
+    expect run_command("--identify", input: "x+1 x-1") == run_command("", input: "x+1 x-1")
+    expect run_command("--identify --steps", input: "x+1 y+1 x-1 y-1\n") == CommandResult {
+      exit_code: 2,
+      stderr: "tighten: --identify can't be used with --steps (see --help)\n",
+    }
+  })
+}
+
 test "a bad model exits with 1, and a bad command line with 2" with scenarios {
   with_tool(() => {
     expect run_command("", input: "x+1 x-1")

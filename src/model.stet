@@ -107,6 +107,24 @@ pub fn Loop.through(name: Str, stops: [Point]) -> Loop {
 
 pub fn Loop.length(self) -> i128 { @rods.sum(rod => i128(rod.length())) }
 
+pub fn Loop.is_simple_square(self) -> Bool {
+  claim result == is_square(self)
+
+  @rods is [first, second, _, _] and first.length() == second.length()
+}
+
+pub spec fn is_square(ring: Loop) -> Bool {
+  ring.rods is [a, b, c, d]
+    and a.axis() != b.axis()
+    and c.direction() == a.direction().opposite()
+    and d.direction() == b.direction().opposite()
+    and every side in [b, c, d] { span(side) == span(a) }
+}
+
+spec fn span(rod: Rod) -> Int {
+  (rod.to.x - rod.from.x).abs() + (rod.to.y - rod.from.y).abs() + (rod.to.z - rod.from.z).abs()
+}
+
 pub type Model { pub readonly loops: List<Loop> }
   claim never_touch(@loops)
 
@@ -178,6 +196,14 @@ fn mutual_contact(rods: [Rod], others: [Rod]) -> Point? {
   }
 
   none
+}
+
+// The loops at these positions, with the others taken away. No position may be repeated.
+pub fn Model.only(self, rings: [Int]) -> Model {
+  claim result.loops.size == rings.size
+  claim every i, ring in rings { @loops.get(ring) == result.loops[i] }
+
+  Model.of(rings.map(ring => @loops[ring])) catch _ { panic("a model's loops never touch") }
 }
 
 pub fn Model.length(self) -> i128 { @loops.sum(ring => ring.length()) }

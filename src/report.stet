@@ -2,6 +2,7 @@
 import unicode
 import ./diagram
 import ./evidence
+import ./identify
 import ./invariants { Invariants }
 import ./model { Loop, Model }
 import ./notation
@@ -31,6 +32,10 @@ pub fn Report.new(take original: Model, take tightened: Model) -> Report {
 
 // The tightened model, in the form that the command reads.
 pub fn Report.steps(self) -> List<Text> { notation.write_model(@after.model) }
+
+pub fn Report.identification(self, rounds: Size, seed: Int) -> List<Text> {
+  identify.lines(@before.model, @after.model, rounds, seed)
+}
 
 pub fn Report.write(self, print: fn(Str)) {
   Study { model, seen, invariants } = @after

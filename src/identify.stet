@@ -1,0 +1,52 @@
+// What --identify prints.
+import big { Integer }
+import ./alexander { knot_coefficients }
+import ./evidence { Verdict }
+import ./model { Model, is_square }
+import ./search { tighten }
+
+// `tight` has to be the search's result for the given model, with these rounds and this seed.
+pub fn lines(given: Model, tight: Model, rounds: Size, seed: Int) -> List<Text> {
+  List.filled_by(given.loops.size, ring => {
+    polynomial = own_polynomial(given, tight, ring)
+    verdict = judge(given, tight, ring, polynomial, rounds, seed)
+    numbers = polynomial.map(each => each.decimal()).join(" ")
+    "{given.loops[ring].name}: {verdict.name}, polynomial {numbers}"
+  })
+}
+
+fn own_polynomial(given: Model, tight: Model, ring: Size) -> List<Integer> {
+  // Tightening doesn't change it.
+  claim result == knot_coefficients(given.only([ring]))
+  claim result == knot_coefficients(tight.only([ring]))
+
+  (before, after) = (knot_coefficients(given.only([ring])), knot_coefficients(tight.only([ring])))
+  if before != after { panic("tightening changed a polynomial") }
+  after
+}
+
+fn judge(
+  given: Model,
+  tight: Model,
+  ring: Size,
+  polynomial: [Integer],
+  rounds: Size,
+  seed: Int,
+) -> Verdict {
+  claim (result == :knotted) == not (polynomial is [only] and only.value() == 1)
+
+  // A loop is called unknotted only when it has been reduced to a simple square.
+  claim if result != :knotted {
+    (result == :unknotted)
+      == (is_square(tight.loops[ring])
+        or (given.loops.size > 1 and is_square(tighten(given.only([ring]), rounds, seed).loops[0])))
+  }
+
+  if not (polynomial is [only] and only.to_int() == 1) { return :knotted }
+  if tight.loops[ring].is_simple_square() { return :unknotted }
+
+  // A model's only loop has already been tightened alone.
+  if given.loops.size == 1 { return :undecided }
+  alone = tighten(given.only([ring]), rounds, seed)
+  if alone.loops[0].is_simple_square() { :unknotted } else { :undecided }
+}
