@@ -121,7 +121,7 @@ pub spec fn is_square(ring: Loop) -> Bool {
     and every side in [b, c, d] { span(side) == span(a) }
 }
 
-spec fn span(rod: Rod) -> Int {
+pub spec fn span(rod: Rod) -> Int {
   (rod.to.x - rod.from.x).abs() + (rod.to.y - rod.from.y).abs() + (rod.to.z - rod.from.z).abs()
 }
 
