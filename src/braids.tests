@@ -13,11 +13,11 @@ pub const figure_eight: Braid = [1, -2, 1, -2]
 pub const hopf_link: Braid = [1, 1]
 pub const borromean_rings: Braid = [1, -2, 1, -2, 1, -2]
 
-pub fn strand_count(braid: Braid) -> Int { (braid.map(twist => twist.abs()).max() else 0) + 1 }
+pub fn strand_count(braid: [Twist]) -> Int { (braid.map(twist => twist.abs()).max() else 0) + 1 }
 
 // The strands run along y. Each goes back below the rest, to start again in the lane that it ended
 // in.
-pub fn closure(braid: Braid) -> Model {
+pub fn closure(braid: [Twist]) -> Model {
   var loops = List<Loop>(), used = Set<Int>()
   for first_lane in 0..strand_count(braid) {
     var stops = List<Point>(), lane = first_lane
@@ -32,7 +32,7 @@ pub fn closure(braid: Braid) -> Model {
   Model.of(loops)
 }
 
-fn add_strand(edit stops: List<Point>, braid: Braid, first_lane: Int) -> Int {
+fn add_strand(edit stops: List<Point>, braid: [Twist], first_lane: Int) -> Int {
   var lane = first_lane
   stops.push(Point(2 * lane, 0, 0))
   for row, twist in braid {

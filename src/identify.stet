@@ -7,6 +7,8 @@ import ./search { tighten }
 
 // `tight` has to be the search's result for the given model, with these rounds and this seed.
 pub fn lines(given: Model, tight: Model, rounds: Size, seed: Int) -> List<Text> {
+  require given.loops.size == tight.loops.size
+
   List.filled_by(given.loops.size, ring => {
     polynomial = own_polynomial(given, tight, ring)
     verdict = judge(given, tight, ring, polynomial, rounds, seed)
@@ -16,6 +18,8 @@ pub fn lines(given: Model, tight: Model, rounds: Size, seed: Int) -> List<Text> 
 }
 
 fn own_polynomial(given: Model, tight: Model, ring: Size) -> List<Integer> {
+  proved require ring < given.loops.size == tight.loops.size
+
   // Tightening doesn't change it.
   claim result == knot_coefficients(given.only([ring]))
   claim result == knot_coefficients(tight.only([ring]))
@@ -33,6 +37,8 @@ fn judge(
   rounds: Size,
   seed: Int,
 ) -> Verdict {
+  proved require ring < given.loops.size == tight.loops.size
+
   claim (result == :knotted) == not (polynomial is [only] and only.value() == 1)
 
   // A loop is called unknotted only when it has been reduced to a simple square.

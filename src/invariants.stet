@@ -107,7 +107,7 @@ pub fn Invariants.of(seen: Projection) -> Invariants {
   }
 }
 
-fn linking_numbers(seen: Projection) -> Map<(Int, Int), Int> {
+pub fn linking_numbers(seen: Projection) -> Map<(Int, Int), Int> {
   claim are_linking_numbers(result, seen.crossings)
 
   var sums = Map<(Int, Int), Int>()

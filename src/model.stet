@@ -198,12 +198,21 @@ fn mutual_contact(rods: [Rod], others: [Rod]) -> Point? {
   none
 }
 
-// The loops at these positions, with the others taken away. No position may be repeated.
-pub fn Model.only(self, rings: [Int]) -> Model {
-  claim result.loops.size == rings.size
-  claim every i, ring in rings { @loops.get(ring) == result.loops[i] }
+// Whether these are positions of loops, and none is repeated.
+pub spec fn Model.has_each_once(self, rings: [Int]) -> Bool {
+  every i, ring in rings {
+    0 <= ring < @loops.size and every j in 0..i { rings[j] != ring }
+  }
+}
 
-  Model.of(rings.map(ring => @loops[ring])) catch _ { panic("a model's loops never touch") }
+// The loops at these positions, with the others taken away.
+pub fn Model.only(self, rings: [Int]) -> Model {
+  proved require @has_each_once(rings)
+
+  claim result.loops.size == rings.size
+  claim every i, ring in rings { result.loops[i] == @loops[ring] }
+
+  Model { loops: rings.map(ring => @loops[ring]) }
 }
 
 pub fn Model.length(self) -> i128 { @loops.sum(ring => ring.length()) }

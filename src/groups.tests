@@ -1,0 +1,71 @@
+import ./braids { Braid, closure, crumpled }
+import ./notation { read_model }
+
+fn grouped(model: Model) -> List<List<Int>> {
+  labels = groups_of(model)
+  List.filled_by(labels.size, ring => ring).group_by(ring => labels[ring]).values()
+}
+
+test "links that share a loop are one group, and others aren't" {
+  expect grouped(closure([1, 1, 2, 2, 3, 3])) == [[0, 1, 2, 3]]
+  expect grouped(closure([1, 1, 2, -2, 3, 3])) == [[0, 1], [2, 3]]
+  expect grouped(closure([1, -1, 2, 2])) == [[0], [1, 2]]
+}
+
+test "polynomials show links whose linking numbers are 0, beside a loop that's loose" {
+  expect grouped(closure([1, 1, -2, 1, -2, 3, -3])) == [[0, 1], [2]]  // Whitehead's link.
+  expect grouped(closure(braids.borromean_rings + [3, -3])) == [[0, 1, 2], [3]]
+}
+
+test "colorings can hold a pair whose polynomial is 0" {
+  pair = read_model("""
+    a at 10,2,1: x+4 y+1 z+3 y-3 x-3 y+3 x+1 z-1 x+1 z-3 y-2 z+4 y+3 x-3 z-3 y-2
+    b at 11,1,3: y+3 x+5 y-3 x-2 y+1 x-2 z+2 y+3 z-3 y-3 x+3 z+3 y-1 x-3 z-2 x-1
+    """)
+  expect polynomial_of(clearest(pair)).is_zero() and grouped(pair) == [[0, 1]]
+}
+
+test "the whole part can be held where no two or three of its loops show it" {
+  part = closure([-2, -2, 3, 3, 2, 2, 1, -2, -2, -1, -2, -2, -3, -3, 2, 2, 3, 3, 1, 2, 2, -1])
+  expect grouped(part.only([0, 1, 2])) == [[0], [1], [2]]
+  expect grouped(part.only([each(0, 1), 2, 3])) == [[0], [1, 2]]
+  expect grouped(part.only([0, 1, 3])) == [[0], [1], [2]]
+  expect grouped(part) == [[0, 1, 2, 3]]
+}
+
+test "three loops are tried together, whichever of them is in the middle" {
+  rings = closure([1, 1, 2, 2, -1, -1, -2, -2, 3, -3])
+  order = each([0, 1, 2, 3], [1, 0, 2, 3], [0, 2, 1, 3], [2, 1, 0, 3])
+  expect grouped(rings.only(order)) == [[0, 1, 2], [3]]
+}
+
+// Tries every set that the rules name, and joins groups until none share a loop.
+fn plain_groups(model: Model) -> List<List<Int>> {
+  count = model.loops.size
+  var groups = List.filled_by(count, ring => Set.of([ring]))
+  for bits in 0..(1 << count) {
+    rings = List.filled_by(count, ring => ring).filter(ring => ((bits >> ring) & 1) == 1)
+    if rings.size < 2 or (rings.size > 3 and rings.size < count) { continue }
+
+    seen = clearest(Model.of(rings.map(ring => model.loops[ring])))
+    Invariants { linking_numbers: numbers, loop_colorings, model_colorings } = Invariants.of(seen)
+    is_linked_pair = loop_colorings is [a, b]
+      and (numbers.size > 0 or model_colorings.exponent != a.exponent + b.exponent)
+
+    if is_linked_pair or not polynomial_of(seen).is_zero() {
+      met = groups.filter(group => group.has_any(Set.of(rings))).flat_map(group => group.keys())
+      groups.retain(group => not group.has_any(Set.of(rings)))
+      groups.push(Set.of(met))
+    }
+  }
+
+  groups.map(group => group.keys().sorted()).sorted()
+}
+
+test "the groups are those that trying every set gives" (braid: Braid, seed: u32) {
+  // A braid that's followed by its own twists undone in the same order has few linking numbers.
+  undone = braid.first_items(5) + braid.first_items(5).map(twist => -twist)
+  for model in [crumpled(braid, seed), crumpled(undone, seed)] {
+    expect grouped(model) == plain_groups(model)
+  }
+}
