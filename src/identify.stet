@@ -2,19 +2,37 @@
 import big { Integer }
 import ./alexander { knot_coefficients }
 import ./evidence { Verdict }
+import ./groups { groups_of }
 import ./model { Model, is_square }
 import ./search { tighten }
+import ./separation { parts_of }
 
 // `tight` has to be the search's result for the given model, with these rounds and this seed.
 pub fn lines(given: Model, tight: Model, rounds: Size, seed: Int) -> List<Text> {
   require given.loops.size == tight.loops.size
 
-  List.filled_by(given.loops.size, ring => {
+  var found = List.filled_by(given.loops.size, ring => {
     polynomial = own_polynomial(given, tight, ring)
     verdict = judge(given, tight, ring, polynomial, rounds, seed)
     numbers = polynomial.map(each => each.decimal()).join(" ")
     "{given.loops[ring].name}: {verdict.name}, polynomial {numbers}"
   })
+
+  if given.loops.size > 1 {
+    for rings in parts_of(given, tight) { found.push(part_line(tight.only(rings))) }
+  }
+
+  found
+}
+
+fn part_line(part: Model) -> Text {
+  if part.loops is [ring] { return "free: {ring.name}" }
+
+  var names = Map<Int, List<Text>>()
+  for ring, label in groups_of(part) { names.get_or_insert(label, []).push(part.loops[ring].name) }
+
+  verdict = if names.size == 1 { "held together" } else { "undecided" }
+  "{verdict}: {names.map((_, group) => group.join(" ")).join(" | ")}"
 }
 
 fn own_polynomial(given: Model, tight: Model, ring: Size) -> List<Integer> {

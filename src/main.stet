@@ -27,6 +27,9 @@ claim before Report.new(given, tightened) {
     and any search.tighten(start, _, _) returned end { start == given and end == tightened }
 }
 
+// A loop that's tightened alone gets the same rounds and seed as the whole model did.
+claim before Report.identification(_, rounds, seed) { search.tighten(_, rounds, seed) returned _ }
+
 fn report_error(exit_code: u8, message: Str) -> u8 {
   io.report(exit_code, "tighten: {system.unquoted_line(message)}")
 }

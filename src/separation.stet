@@ -69,6 +69,8 @@ pub fn parts_of(given: Model, tight: Model) -> List<List<Int>> {
     result.count(rings => rings.has(ring)) == Int(0 <= ring < given.loops.size)
   }
 
+  claim every rings in result { given.has_each_once(rings) }
+
   // Loops that no cut divides are never parted, and no part has a cut left.
   claim every rings in result { breaks_no_link(given, tight, rings) }
   claim every rings in result { stay_together(given, tight, rings) }
@@ -77,7 +79,7 @@ pub fn parts_of(given: Model, tight: Model) -> List<List<Int>> {
   prove every ring in 0..whole.size { whole[ring] == ring and whole.has(ring) }
   var parts: List<List<Int>> = [whole], done = 0
   while done < parts.size {
-    invariant done <= parts.size and every rings in parts { are_loops_of(given, rings) }
+    invariant done <= parts.size and every rings in parts { given.has_each_once(rings) }
     invariant every rings in parts[..done] { stay_together(given, tight, rings) }
     invariant every ring: Int {
       parts.count(rings => rings.has(ring)) == Int(0 <= ring < given.loops.size)
@@ -101,6 +103,10 @@ fn split(model: Model, rings: [Int]) -> (List<Int>, List<Int>)? {
   proved require are_loops_of(model, rings)
 
   claim (result is none) == has_no_cut(model, rings)
+  claim if model.has_each_once(rings) and result is some((removed, left)) {
+    model.has_each_once(removed) and model.has_each_once(left)
+  }
+
   claim if result is some((removed, left)) {
     every ring: Int {
       Int(removed.has(ring)) + Int(left.has(ring)) == Int(rings.has(ring))
