@@ -20,6 +20,7 @@ fn judge(ring: Loop, colorings: Colorings) -> Verdict {
 }
 
 const no_link_shown = "Neither count shows a link, which doesn't prove that the loops come apart."
+const stronger_tests = "For stronger tests, use --identify."
 
 // The invariants have to be those of this model.
 pub fn conclusions(model: Model, found: Invariants) -> List<Text> {
@@ -32,7 +33,12 @@ pub fn conclusions(model: Model, found: Invariants) -> List<Text> {
 
   // Loops are called linked just when their numbers aren't those of loops that lie apart.
   spec has_only_colorings = model.loops.size > 1 and found.linking_numbers.is_empty()
-  claim result.size == model.loops.size + found.linking_numbers.size + Int(has_only_colorings)
+  spec has_undecided = any i, ring in model.loops {
+    found.loop_colorings.get(i) is some(own) and judge(ring, own) == :undecided
+  }
+
+  claim result.size
+    == model.loops.size + found.linking_numbers.size + Int(has_only_colorings) + Int(has_undecided)
   claim every i, pair in found.linking_numbers.keys().sorted() {
     result[model.loops.size + i] == linked_pair(model, pair)
   }
@@ -42,10 +48,11 @@ pub fn conclusions(model: Model, found: Invariants) -> List<Text> {
       == (found.model_colorings.exponent == found.loop_colorings.sum(each => each.exponent))
   }
 
+  claim if has_undecided { result.last() == stronger_tests }
+
+  verdicts = List.filled_by(model.loops.size, i => judge(model.loops[i], found.loop_colorings[i]))
   var lines = List<Text>()
-  for i, ring in model.loops {
-    lines.push("{ring.name} {judge(ring, found.loop_colorings[i]).wording}")
-  }
+  for i, ring in model.loops { lines.push("{ring.name} {verdicts[i].wording}") }
 
   lines.append(found.linking_numbers.keys().sorted().map(pair => linked_pair(model, pair)))
 
@@ -64,6 +71,7 @@ pub fn conclusions(model: Model, found: Invariants) -> List<Text> {
     )
   }
 
+  if verdicts.has(:undecided) { lines.push(stronger_tests) }
   lines
 }
 

@@ -10,8 +10,19 @@ const distant_borromean_rings = """
   blue at 97,0,-6: z+12 x+6 z-12 x-6
   """
 
+// The conclusions, without the last line that they must have if a loop is undecided.
+fn findings(model: Model, found: Invariants) -> List<Text> {
+  var lines = conclusions(model, found)
+  if lines.any(line => line.contains(" is undecided: ")) {
+    expect lines.pop() == "For stronger tests, use --identify."
+  }
+
+  expect not lines.any(line => line.contains("--identify"))
+  lines
+}
+
 fn verdicts(model: Model) -> List<Text> {
-  conclusions(model, Invariants.of(clearest(model))).map(line => "{line.cut(':').0}")
+  findings(model, Invariants.of(clearest(model))).map(line => "{line.cut(':').0}")
 }
 
 test "only a square is called unknotted" {
@@ -35,7 +46,7 @@ test "each loop is judged by its own colorings" {
 
 test "a link that only colorings show is compared with the product of its loops' counts" {
   model = read_model("{trefoil}{distant_borromean_rings}")
-  expect conclusions(model, Invariants.of(clearest(model))).last()
+  expect findings(model, Invariants.of(clearest(model))).last()
     == "Some or all of the loops are linked: if they all came apart, they would have {9 * 3 * 3 * 3} colorings."
 }
 
@@ -62,7 +73,7 @@ test "two loops that lie apart are never called linked" (one: Braid, other: Brai
   corners = closure(other).loops[0].rods.map(rod => rod.from.moved(:up, 9))
   model = Model.of([closure(one).loops[0], Loop.through("above", corners)])
   for view in views {
-    expect conclusions(model, Invariants.of(project(model, view)))[2..] == [no_link_shown]
+    expect findings(model, Invariants.of(project(model, view)))[2..] == [no_link_shown]
   }
 }
 

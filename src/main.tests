@@ -4,6 +4,7 @@ import server/scenarios { CommandResult, run_command, start_command, write_file 
 const trefoil: Str = embed "../examples/trefoil.txt"
 const two_rings: Str = embed "../examples/two-rings.txt"
 const two_rings_report: Str = embed "../test/two-rings.out"
+const borromean_report: Str = embed "../test/borromean-rings.out"
 
 fn with_tool(scene: fn()) {
   scenarios.run(main, autostart: false, files: [("oblong", "x+3 y+2 x-3 y-2\n")], scene)
@@ -21,6 +22,17 @@ test "reads a file or standard input" with scenarios {
 test "the whole report on two linked rings" with scenarios {
   with_tool(() => {
     expect run_command("--rounds 2", input: two_rings) == CommandResult { stdout: two_rings_report }
+  })
+}
+
+test "the whole report on rings that it can't decide points to --identify" with scenarios {
+  rings = """
+    red at 0,1,2: x+4 y+2 x-4 y-2
+    green at 2,0,1: y+4 z+2 y-4 z-2
+    blue at 1,2,0: z+4 x+2 z-4 x-2
+    """
+  with_tool(() => {
+    expect run_command("--rounds 2", input: rings) == CommandResult { stdout: borromean_report }
   })
 }
 
