@@ -22,6 +22,15 @@ test "zeros between the coefficients are kept" {
   expect written([1, 2, 1, 2, 1, 2, 1, 2]) == "1 -1 0 1 0 -1 1"
 }
 
+test "coefficients too large for 64 bits are still exact" {
+  // The sizes of this Turk's head's coefficients add up to 2 less than the 124th Lucas number.
+  found = knot_coefficients(closure(List.filled_by(124, i => if i % 2 == 0 { 1 } else { -2 })))
+  var sum = Integer.from_int(0)
+  for each in found { sum = sum.add(each.abs()) }
+  expect sum.decimal() == "82123488809519507169850805"
+  expect found.any(each => each.to_int() is none) and found == found.reversed()
+}
+
 test "a link's polynomial can show what its linking numbers don't" {
   expect not polynomial_of(clearest(closure(braids.borromean_rings))).is_zero()
   expect polynomial_of(clearest(closure(each([1, -1], [2, 2], [1, 1, 1, 3, 3, 3])))).is_zero()

@@ -151,10 +151,7 @@ test "a square of any size in the tightened model is enough, and an oblong isn't
     == "jammed: {verdict}, polynomial 1"
 }
 
-type ShortBraid = Braid where it.size <= 7
-
-test "nothing that the ordinary report concludes is lost" (braid: ShortBraid, seed: u32) {
-  given = crumpled(braid, seed)
+fn check_against_report(given: Model, seed: Int) {
   tight = tighten(given, 0, seed)
   found = lines(given, tight, 0, seed)
   groups = found[given.loops.size..].flat_map(line => line.split('|').map(group => "{group} "))
@@ -172,4 +169,14 @@ test "nothing that the ordinary report concludes is lost" (braid: ShortBraid, se
       else => {}
     }
   }
+}
+
+type ShortBraid = Braid where it.size <= 7
+
+test "nothing that the ordinary report concludes is lost" (braid: ShortBraid, seed: u32) {
+  check_against_report(crumpled(braid, seed), seed)
+}
+
+test "nor is Whitehead's link, which the report shows by colorings alone" {
+  check_against_report(closure([1, 1, -2, 1, -2]), seed: 1)
 }

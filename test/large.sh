@@ -7,6 +7,7 @@ awk 'BEGIN { for (i = 0; i < 2000; i++) print "x+1 y+1 z+1"; print "x-2000 y-200
 "$PROGRAM" stairs > out
 grep -q 'After:  4 units, 4 rods' out
 grep -q 'loop is unknotted' out
+[ "$("$PROGRAM" --identify stairs)" = 'loop: unknotted, polynomial 1' ]
 
 # A chain of 200 rings keeps its 199 links.
 awk 'BEGIN {
@@ -18,9 +19,32 @@ awk 'BEGIN {
 "$PROGRAM" --rounds 3 chain > out
 [ "$(grep -c 'are linked' out)" = 199 ]
 
+# It's all one group, and a loose ring inside one of its rings is no part of that.
+echo 'loose at 1,1,0: x+1 z+1 x-1 z-1' >> chain
+"$PROGRAM" --identify --rounds 3 chain > out
+[ "$(grep -c ': unknotted, polynomial 1$' out)" = 201 ]
+[ "$(grep '^held together: ' out | wc -w)" -eq 202 ]
+[ "$(tail -n 1 out)" = 'free: loose' ]
+
+# Of 100 rings inside each other, none is called held, and each is in one part.
+awk 'BEGIN {
+  for (i = 1; i <= 100; i++) printf "r%d at %d,%d,0: x+%d y+%d x-%d y-%d\n", i, -i, -i, 2*i, 2*i, 2*i, 2*i
+}' > nest
+"$PROGRAM" --identify --rounds 0 nest > out
+if grep -q '^held together' out; then exit 1; fi
+[ "$(grep -v polynomial out | grep -o 'r[0-9][0-9]*' | wc -l)" -eq 100 ]
+
 # The longest rods that there can be, whose total doesn't fit in 64 bits.
 low=-1000000000000000000
 long=2000000000000000000
 echo "huge at $low,$low,$low: x+$long y+$long z+$long x-$long y-$long z-$long" | "$PROGRAM" > out
 grep -q 'Before: 12,000,000,000,000,000,000 units' out
 grep -q 'huge is unknotted' out
+
+# Two rings as large as can be, each through the other.
+half=1000000000000000000
+"$PROGRAM" --identify --rounds 0 > out <<END
+flat at $low,$low,0: x+$long y+$((half + 1)) x-$long y-$((half + 1))
+upright at 0,0,$low: z+$long y+$half z-$long y-$half
+END
+[ "$(tail -n 1 out)" = 'held together: flat upright' ]

@@ -28,6 +28,9 @@ expect_exit 0 "$PROGRAM" "$examples/borromean-rings.txt"
 expect_text out 'After:  36 units, 12 rods'
 expect_text out 'Some or all of the loops are linked'
 
+expect_exit 0 "$PROGRAM" --identify "$examples/borromean-rings.txt"
+expect_text out 'held together: red green blue'
+
 echo 'x+2 y+1 x-1 y-2 x-1 y+1' > in
 expect_exit 1 "$PROGRAM" in
 expect_text err 'loop touches itself at 1,0,0'
