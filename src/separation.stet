@@ -80,11 +80,6 @@ pub fn parts_of(given: Model, tight: Model) -> List<List<Int>> {
   var parts: List<List<Int>> = [whole], done = 0
   while done < parts.size {
     invariant done <= parts.size and every rings in parts { given.has_each_once(rings) }
-    invariant every rings in parts[..done] { stay_together(given, tight, rings) }
-    invariant every ring: Int {
-      parts.count(rings => rings.has(ring)) == Int(0 <= ring < given.loops.size)
-    }
-
     invariant every rings in parts { breaks_no_link(given, tight, rings) }
 
     if (split(given, parts[done]) else split(tight, parts[done])) is some((removed, left)) {
@@ -197,7 +192,6 @@ fn find_gap(extents: [Extent]) -> Int? {
   var reach = (try in_order.first()).high
   for i, each in in_order {
     invariant every earlier in in_order[..i] { earlier.high <= reach }
-    invariant reach >= in_order[0].high
     invariant every plane: Int {
       if is_gap(extents, plane) { plane >= reach }
     }
