@@ -101,12 +101,19 @@ fn join_if_held(edit labels: List<Int>, part: Model, rings: [Int]) {
 
 // Whether colorings or the polynomial show that none of the model's loops come apart from the rest.
 fn are_held(model: Model) -> Bool {
+  claim if model.loops.size == 2
+      and Invariants.of(clearest(model))
+        is Invariants { loop_colorings: [a, b], model_colorings: both, .. }
+      and both.exponent != a.exponent + b.exponent {
+    result
+  } else {
+    result == (polynomial_of(clearest(model)).coefficients.size > 0)
+  }
+
   seen = clearest(model)
   if model.loops.size == 2 {
-    found = Invariants.of(seen)
-    if found.model_colorings.exponent != found.loop_colorings.sum(own => own.exponent) {
-      return true
-    }
+    Invariants { loop_colorings: own, model_colorings: together, .. } = Invariants.of(seen)
+    if together.exponent != own[0].exponent + own[1].exponent { return true }
   }
 
   not polynomial_of(seen).is_zero()
