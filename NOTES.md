@@ -1,16 +1,19 @@
 # Notes
 
 ## Open questions
-- Which shape of a loop is "tightened alone"? Here it's the one that was given, with the same rounds
-  and seed, so the verdict can be reproduced by running that loop by itself. Starting from its shape
-  in the tightened model as well might settle a few more, but could take three times as long as the
-  ordinary report, where the ticket allows about two.
+- May `--min-rod` make a model longer than the one that came in? The ticket doesn't lift rule 6, so
+  here it may not: the command prints nothing, gives both lengths and exits 1. So a trefoil that's
+  already tight, at 24 units, is refused with `--min-rod 2`, where a loose one of 58 gives 36. A
+  model is refused even if its own rods were long enough, since only the stretched one is printed.
+- Should a square that's stretched into an oblong still be called unknotted? Here it's undecided,
+  since the report describes the stretched model, and an oblong isn't a simple square (rule 5).
 
 ## Rules that must always hold
 1. A model is accepted only if every loop closes and no two strands touch, and the model that's
    printed is as sound as the one that came in.
-2. A move is accepted only if it sweeps through no other strand. The only other change on the way
-   to the printed model is closing gaps, which keeps every connector's order along each axis.
+2. A move is accepted only if it sweeps through no other strand. The only other changes on the way
+   to the printed model are closing gaps and stretching, which keep every connector's order along
+   each axis. So stretching never changes which knot or link the model is.
 3. The crossings come from a clean view, in which strands only meet by passing squarely over each
    other, and none is missed.
 4. Linking numbers and coloring counts are exact, and the same before and after.
@@ -21,11 +24,13 @@
 8. A loop's polynomial is exact, and the same however the model is bent, moved or tightened.
 9. With the same rounds and seed, `--identify` gives every loop that the ordinary report calls
    knotted or unknotted that verdict, and puts every pair that it calls linked in one group.
+10. With `--min-rod N`, no printed rod is shorter than N.
 
 ## Other rules
 - A simple square is four equal rods of any size. An oblong isn't one.
 - A wall stands between two neighboring planes of the grid, so none fits between loops that reach
   the same plane.
+- A loop that's tightened alone starts from the shape that was given, with the same rounds and seed.
 - A loop that only becomes a 1 by 1 square when it's tightened alone isn't free for that reason.
 - Parts are split in the given model and the tightened one, and aren't tightened again.
 - "Shorter" means fewer units over all the loops, and then fewer rods. So a shorter model may have
