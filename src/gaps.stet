@@ -1,7 +1,7 @@
-// Closes the gaps between the planes that hold connectors, so that long rods cost nothing later.
+// Changes the widths of the gaps between the planes that hold connectors.
 //
-// Only straight rods run through such a gap, and it closes like a telescope. The planes stay apart
-// and in order all the way, so no strand can meet another.
+// Only straight rods run through such a gap, and it opens or closes like a telescope. The planes
+// stay apart and in order all the way, so no strand can meet another.
 part proofs/gaps
 
 import ./grid { Axis, Point, Rod }
@@ -33,28 +33,33 @@ spec fn compare_alike(a: Point, b: Point, moved_a: Point, moved_b: Point) -> Boo
     == (moved_a.x < moved_b.x, moved_a.y < moved_b.y, moved_a.z < moved_b.z)
 }
 
+// Makes every gap one unit wide, so that long rods cost nothing later.
 pub fn close_gaps(model: Model) -> Model {
   claim have_same_layout(model, result)
 
-  planes = Planes {
-    xs: planes_across(model, :x),
-    ys: planes_across(model, :y),
-    zs: planes_across(model, :z),
-  }
-
-  loops = model.loops.map(ring => planes.renumbered_loop(ring))
-  prove every a, ring in model.loops {
-    every b, other in model.loops {
-      keep_order(ring.rods, other.rods, loops[a].rods, loops[b].rods)
-    }
-  } by {
-    loops_keep_their_order(planes, ring, other, loops[a], loops[b])
-  }
-
-  Model.of(loops) catch _ { panic("closing gaps keeps the strands apart") }
+  move_planes(model, Places { xs: ranks(model, :x), ys: ranks(model, :y), zs: ranks(model, :z) })
 }
 
-fn planes_across(model: Model, axis: Axis) -> List<Int> {
+fn ranks(model: Model, axis: Axis) -> Map<Int, Int> {
+  claim keeps_planes_in_order(model, axis, result)
+
+  planes = planes_across(model, axis)
+  places = Map.of(planes, plane => (plane, rank(planes, plane)))
+  prove every low, _ in places {
+    every high, _ in places {
+      if low < high { rank(planes, low) < rank(planes, high) }
+    }
+  } by {
+    if low < high { planes_keep_their_order(planes, low, high) }
+  }
+
+  places
+}
+
+fn rank(planes: [Int], plane: Int) -> Int { planes.count(other => other < plane) }
+
+// The planes square to the axis that hold a connector.
+pub fn planes_across(model: Model, axis: Axis) -> List<Int> {
   claim every ring in model.loops {
     every rod in ring.rods { result.has(rod.from.along(axis)) }
   }
@@ -62,28 +67,70 @@ fn planes_across(model: Model, axis: Axis) -> List<Int> {
   Set.of(model.loops.flat_map(ring => ring.rods.map(rod => rod.from.along(axis)))).keys()
 }
 
-data Planes { xs: List<Int>, ys: List<Int>, zs: List<Int> }
+// Where each plane goes, along each axis.
+pub data Places { xs: Map<Int, Int>, ys: Map<Int, Int>, zs: Map<Int, Int> }
 
-spec fn Planes.hold(self, point: Point) -> Bool {
+// Whether every connector's plane has a place, and no plane reaches or passes another.
+pub spec fn keeps_planes_in_order(model: Model, axis: Axis, places: Map<Int, Int>) -> Bool {
+  is_rising(places) and every ring in model.loops {
+    every rod in ring.rods { places.has(rod.from.along(axis)) }
+  }
+}
+
+spec fn is_rising(places: Map<Int, Int>) -> Bool {
+  every low, low_place in places {
+    every high, high_place in places {
+      if low < high { low_place < high_place }
+    }
+  }
+}
+
+pub fn move_planes(model: Model, places: Places) -> Model {
+  proved require keeps_planes_in_order(model, :x, places.xs)
+  proved require keeps_planes_in_order(model, :y, places.ys)
+  proved require keeps_planes_in_order(model, :z, places.zs)
+
+  claim have_same_layout(model, result)
+  claim every a, ring in model.loops { places.move(ring, result.loops[a]) }
+
+  loops = model.loops.map(ring => places.moved_loop(ring))
+  prove every a, ring in model.loops {
+    every b, other in model.loops {
+      keep_order(ring.rods, other.rods, loops[a].rods, loops[b].rods)
+    }
+  } by {
+    loops_keep_their_order(places, ring, other, loops[a], loops[b])
+  }
+
+  Model.of(loops) catch _ { panic("moving planes in order keeps the strands apart") }
+}
+
+spec fn Places.are_rising(self) -> Bool { is_rising(@xs) and is_rising(@ys) and is_rising(@zs) }
+
+spec fn Places.hold(self, point: Point) -> Bool {
   @xs.has(point.x) and @ys.has(point.y) and @zs.has(point.z)
 }
 
-fn Planes.renumbered_loop(self, ring: Loop) -> Loop {
-  proved require every rod in ring.rods { @hold(rod.from) }
+// Whether `moved` is the loop with each connector in its new place.
+pub spec fn Places.move(self, ring: Loop, moved: Loop) -> Bool {
+  moved.rods.size == ring.rods.size
+    and every i, rod in ring.rods { @hold(rod.from) and moved.rods[i].from == @of(rod.from) }
+}
 
-  claim result.name == ring.name and is_renumbering(self, ring, result)
+fn Places.moved_loop(self, ring: Loop) -> Loop {
+  proved require @are_rising() and every rod in ring.rods { @hold(rod.from) }
 
-  corners = ring.rods.map(rod => @renumbered(rod.from))
+  claim result.name == ring.name and @move(ring, result)
+
+  corners = ring.rods.map(rod => @of(rod.from))
   prove every i, rod in ring.rods { leg(corners, i).axis() == rod.axis() } by {
     points_keep_their_order(self, rod.from, rod.to)
   }
 
   prove are_all_corners(corners)
-  Loop.through(ring.name, corners) catch _ { panic("closing gaps keeps every right angle") }
+  Loop.through(ring.name, corners) catch _ {
+    panic("moving planes in order keeps every right angle")
+  }
 }
 
-fn Planes.renumbered(self, point: Point) -> Point {
-  Point(rank(@xs, point.x), rank(@ys, point.y), rank(@zs, point.z))
-}
-
-fn rank(planes: [Int], plane: Int) -> Int { planes.count(other => other < plane) }
+fn Places.of(self, point: Point) -> Point { Point(@xs[point.x], @ys[point.y], @zs[point.z]) }

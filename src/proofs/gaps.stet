@@ -1,11 +1,5 @@
-// Why renumbering the planes keeps every two connectors in order.
+// Why moving the planes keeps every two connectors in order.
 part of gaps
-
-spec fn is_renumbering(planes: Planes, ring: Loop, moved: Loop) -> Bool {
-  moved.rods.size == ring.rods.size and every i, rod in ring.rods {
-    planes.hold(rod.from) and moved.rods[i].from == planes.renumbered(rod.from)
-  }
-}
 
 pub proof fn planes_keep_their_order(planes: [Int], low: Int, high: Int) {
   require planes.has(low), low < high
@@ -13,20 +7,20 @@ pub proof fn planes_keep_their_order(planes: [Int], low: Int, high: Int) {
   claim rank(planes, low) < rank(planes, high)
 }
 
-proof fn points_keep_their_order(planes: Planes, a: Point, b: Point) {
-  require planes.hold(a), planes.hold(b)
+proof fn points_keep_their_order(places: Places, a: Point, b: Point) {
+  require places.are_rising(), places.hold(a), places.hold(b)
 
-  claim compare_alike(a, b, planes.renumbered(a), planes.renumbered(b))
+  claim compare_alike(a, b, places.of(a), places.of(b))
 }
 
 proof fn loops_keep_their_order(
-  planes: Planes,
+  places: Places,
   ring: Loop,
   other: Loop,
   moved: Loop,
   moved_other: Loop,
 ) {
-  require is_renumbering(planes, ring, moved), is_renumbering(planes, other, moved_other)
+  require places.are_rising(), places.move(ring, moved), places.move(other, moved_other)
 
   claim keep_order(ring.rods, other.rods, moved.rods, moved_other.rods)
 
@@ -35,6 +29,6 @@ proof fn loops_keep_their_order(
       compare_alike(a.from, b.from, moved.rods[i].from, moved_other.rods[j].from)
     }
   } by {
-    points_keep_their_order(planes, a.from, b.from)
+    points_keep_their_order(places, a.from, b.from)
   }
 }
