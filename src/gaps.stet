@@ -64,11 +64,21 @@ pub fn planes_across(model: Model, axis: Axis) -> List<Int> {
     every rod in ring.rods { result.has(rod.from.along(axis)) }
   }
 
+  claim result.all_distinct(plane => plane)
+
   Set.of(model.loops.flat_map(ring => ring.rods.map(rod => rod.from.along(axis)))).keys()
 }
 
 // Where each plane goes, along each axis.
 pub data Places { xs: Map<Int, Int>, ys: Map<Int, Int>, zs: Map<Int, Int> }
+
+pub spec fn Places.along(self, axis: Axis) -> Map<Int, Int> {
+  match axis {
+    :x => @xs
+    :y => @ys
+    :z => @zs
+  }
+}
 
 // Whether every connector's plane has a place, and no plane reaches or passes another.
 pub spec fn keeps_planes_in_order(model: Model, axis: Axis, places: Map<Int, Int>) -> Bool {
