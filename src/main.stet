@@ -1,9 +1,12 @@
 import cli
 import io
 import system
+import ./gaps { have_same_layout }
+import ./model { Model }
 import ./notation
 import ./report { Report }
 import ./search
+import ./stretch { MinRod, has_no_rod_under }
 
 // Shortens knots and links made of rods on a cubic grid. Each loop is a line such as
 // `ring at 0,0,0: x+3 y+2 x-3 y-2`.
@@ -11,9 +14,12 @@ data Options {
   file: cli.FileOrDash?,  // the model to read, or else standard input
   rounds: Size = 200,     // how many times to loosen the model and pull it tight again
   seed: Int = 1,          // another seed tries other moves
+  min_rod: MinRod = 1,    // stretch the tightened model until no rod is shorter than this
   steps: Bool,            // print only the tightened steps, which can be read back in
   identify: Bool,         // print only what each loop is, and which loops hold together
-} where not (identify and steps), "--identify can't be used with --steps"
+}
+  where not (identify and min_rod > 1), "--identify can't be used with a --min-rod above 1",
+    not (identify and steps), "--identify can't be used with --steps"
 
 Options is cli.Cli { file as "FILE" }
 
@@ -21,10 +27,25 @@ Options is cli.Cli { file as "FILE" }
 claim before Console.print(_) { Report.new returned _ }
 claim never uses Stdout except [Console.print, cli.read, cli.report]
 
-// They're compared between the model that was read and the search's result for it.
-claim before Report.new(given, tightened) {
+// They're compared between the model that was read and the search's result for it, once stretched.
+claim before Report.new(given, printed) {
   (any notation.read_model(_) returned model { model == given })
-    and any search.tighten(start, _, _) returned end { start == given and end == tightened }
+    and any search.tighten(start, _, _) returned end {
+      start == given
+        and have_same_layout(end, printed)
+        and any stretch.stretch(from, _) returned to { from == end and to == printed }
+    }
+}
+
+// The printed model is no longer than the one that came in, and has no rod under --min-rod.
+claim before Report.new(given, printed) {
+  printed.length() <= given.length()
+    and any cli.read<Options> returned options { has_no_rod_under(printed, options.min_rod) }
+}
+
+// --identify looks at the search's result itself.
+claim before Report.identification(_, _, _) {
+  any stretch.stretch(from, _) returned to { from == to }
 }
 
 // A loop that's tightened alone gets the same rounds and seed as the whole model did.
@@ -32,6 +53,11 @@ claim before Report.identification(_, rounds, seed) { search.tighten(_, rounds, 
 
 fn report_error(exit_code: u8, message: Str) -> u8 {
   io.report(exit_code, "tighten: {system.unquoted_line(message)}")
+}
+
+fn too_long(original: Model, stretched: Model, min_rod: MinRod) -> Text {
+  (was, now) = (original.length().text().with_commas(), stretched.length().text().with_commas())
+  "--min-rod {min_rod} would take {now} units, which is longer than the model that came in ({was})"
 }
 
 fn read_input(file: cli.FileOrDash?) -> List<u8> {
@@ -45,7 +71,12 @@ fn main() -> u8 {
   text = input.utf8() else return report_error(1, "the input isn't UTF-8 text")
   original = notation.read_model(text) catch e { return report_error(1, "{e}") }
   tight = search.tighten(original, options.rounds, options.seed)
-  report = Report(original, tight)
+  stretched = stretch.stretch(tight, options.min_rod)
+  if stretched.length() > original.length() {
+    return report_error(1, too_long(original, stretched, options.min_rod))
+  }
+
+  report = Report(original, stretched)
   if options.steps {
     for line in report.steps() { Console.print(line) }
   } else if options.identify {

@@ -3,7 +3,9 @@ import server/scenarios { CommandResult, run_command, start_command, write_file 
 
 const trefoil: Str = embed "../examples/trefoil.txt"
 const two_rings: Str = embed "../examples/two-rings.txt"
+const borromean_rings: Str = embed "../examples/borromean-rings.txt"
 const two_rings_report: Str = embed "../test/two-rings.out"
+const stretched_report: Str = embed "../test/two-rings-stretched.out"
 const borromean_report: Str = embed "../test/borromean-rings.out"
 
 fn with_tool(scene: fn()) {
@@ -68,6 +70,97 @@ test "--identify refuses a bad model, and can't go with --steps" with scenarios 
       exit_code: 2,
       stderr: "tighten: --identify can't be used with --steps (see --help)\n",
     }
+  })
+}
+
+test "--min-rod stretches the tightened model" with scenarios {
+  (options, input, stdout) = each(
+    ("--min-rod 100", "x+150 y+120 x-150 y-120", "loop at 0,0,0: x+100 y+100 x-100 y-100\n"),
+    ("--min-rod 2", trefoil, "trefoil at 0,0,3: x+3 z-2 y+4 z+3 y-3 x-2 z-4 x+3 y+2 z+3 x-4 y-3\n"),
+  )
+
+  with_tool(() => {
+    expect run_command("--steps {options}", input) == CommandResult { stdout }
+  })
+}
+
+test "--min-rod moves the planes of all the loops together" with scenarios {
+  input = "{two_rings}spare at 0,20,0: x+9 z+7 x-9 z-7"
+  stdout = """
+    red at 0,0,1: x+5 y+4 x-5 y-4
+    blue at 1,1,0: z+4 y+4 z-4 y-4
+    spare at 1,6,4: x+4 z+4 x-4 z-4
+
+    """
+  with_tool(() => {
+    expect run_command("--steps --min-rod 4 --rounds 20 --seed 3", input)
+      == CommandResult { stdout }
+  })
+}
+
+test "--min-rod leaves a result whose rods are long enough as it is" with scenarios {
+  stdout = """
+    red at 0,1,2: x+4 y+2 x-4 y-2
+    green at 2,0,1: y+4 z+2 y-4 z-2
+    blue at 1,2,0: z+4 x+2 z-4 x-2
+
+    """
+  with_tool(() => {
+    expect run_command("--steps --min-rod 2", input: borromean_rings) == CommandResult { stdout }
+  })
+}
+
+test "the whole report describes the stretched model" with scenarios {
+  with_tool(() => {
+    expect run_command("--min-rod 3", input: two_rings)
+      == CommandResult { stdout: stretched_report }
+  })
+}
+
+test "a square that's stretched into an oblong isn't called unknotted" with scenarios {
+  input = "{two_rings}spare at 0,20,0: x+9 z+7 x-9 z-7"
+  with_tool(() => {
+    expect run_command("--rounds 20 --seed 3", input).stdout.contains("red is unknotted")
+    report = run_command("--min-rod 4 --rounds 20 --seed 3", input).stdout
+    expect report.contains("red is undecided") and report.contains("blue is unknotted")
+  })
+}
+
+test "a stretched model may be as long as the one that came in, but no longer" with scenarios {
+  mode = each("", "--steps")
+  with_tool(() => {
+    as_long = run_command("{mode} --min-rod 3", input: "x+5 y+1 x-5 y-1")
+    expect as_long.exit_code == 0 and as_long.stdout.contains("loop at 0,0,0: x+3 y+3 x-3 y-3\n")
+    expect run_command("{mode} --min-rod 3", input: "x+4 y+1 x-4 y-1") == CommandResult {
+      exit_code: 1,
+      stderr: "tighten: --min-rod 3 would take 12 units, which is longer than the model that came in (10)\n",
+    }
+  })
+}
+
+test "--min-rod 1 changes nothing" with scenarios {
+  mode = each("", "--steps", "--identify")
+  with_tool(() => {
+    expect run_command("{mode} --rounds 1 --min-rod 1", input: trefoil)
+      == run_command("{mode} --rounds 1", input: trefoil)
+  })
+}
+
+test "--min-rod has to be a whole number from 1 to 100" with scenarios {
+  value = each("0", "101", "-1", "2.5", "two", "99999999999999999999", "")
+  with_tool(() => {
+    refusal = run_command("--min-rod {value}", input: two_rings)
+    expect refusal.exit_code == 2 and refusal.stdout == "" and refusal.stderr.contains("--min-rod")
+  })
+}
+
+test "--identify can't go with a --min-rod above 1" with scenarios {
+  with_tool(() => {
+    expect run_command("--identify --min-rod 2 {each("", "--steps")}", input: two_rings)
+      == CommandResult {
+        exit_code: 2,
+        stderr: "tighten: --identify can't be used with a --min-rod above 1 (see --help)\n",
+      }
   })
 }
 
