@@ -3,6 +3,7 @@ import ./grid { Direction }
 import ./model { Model }
 import ./notation { read_model }
 import ./projection { Projection, project }
+import ./stretch { stretch }
 import ./view { views }
 
 fn drawn(model: Model, seen: Projection) -> List<Text> {
@@ -125,6 +126,11 @@ test "the picture shows every rod and connector, and just the recorded crossings
   for model in [closure(braid), crumpled(braid, seed)] {
     check_picture(model, project(model, views[Int(pick) % views.size]))
   }
+}
+
+test "a stretched knot is drawn as truly, in every view" {
+  model = stretch(closure(braids.figure_eight), 5)
+  check_picture(model, project(model, each(views)))
 }
 
 test "loops that start in the same row are named from left to right" {

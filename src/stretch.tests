@@ -80,3 +80,11 @@ test "stretching leaves no short rod, and keeps the invariants" (
   expect Invariants.of(clearest(stretched)) == Invariants.of(clearest(model))
   expect stretched.loops.map(finer_invariants) == model.loops.map(finer_invariants)
 }
+
+test "stretching never takes more than scaling the whole model would" (
+  braid: Braid,
+  min_rod: MinRod,
+) {
+  model = close_gaps(closure(braid))
+  expect stretch(model, min_rod).length() <= model.length() * min_rod
+}

@@ -48,3 +48,14 @@ flat at $low,$low,0: x+$long y+$((half + 1)) x-$long y-$((half + 1))
 upright at 0,0,$low: z+$long y+$half z-$long y-$half
 END
 [ "$(tail -n 1 out)" = 'held together: flat upright' ]
+
+# A large chain of 200 rings keeps its links with the longest rods that a kit can ask for.
+awk 'BEGIN {
+  for (i = 0; i < 100; i++) {
+    printf "flat%d at %d,0,0: x+400 y+200 x-400 y-200\n", i, 600 * i
+    printf "upright%d at %d,100,-100: x+400 z+200 x-400 z-200\n", i, 600 * i + 300
+  }
+}' > chain
+"$PROGRAM" --rounds 3 --min-rod 100 chain > out
+[ "$(grep -c 'are linked' out)" = 199 ]
+[ "$(awk '/ rods? of length / { print $5; exit }' out)" = 100 ]
