@@ -7,6 +7,9 @@
   model is refused even if its own rods were long enough, since only the stretched one is printed.
 - Should a square that's stretched into an oblong still be called unknotted? Here it's undecided,
   since the report describes the stretched model, and an oblong isn't a simple square (rule 5).
+- Does rule 9 cover a report with `--min-rod`? Here the "ordinary report" is the one without it,
+  since `--identify` takes no N above 1. An oblong that's stretched into a square is rightly called
+  unknotted, and `--identify` could still leave that loop undecided.
 
 ## Rules that must always hold
 1. A model is accepted only if every loop closes and no two strands touch, and the model that's
