@@ -49,8 +49,6 @@ fn ranks(model: Model, axis: Axis) -> Map<Int, Int> {
     every high, _ in places {
       if low < high { rank(planes, low) < rank(planes, high) }
     }
-  } by {
-    if low < high { planes_keep_their_order(planes, low, high) }
   }
 
   places

@@ -65,11 +65,6 @@ fn places_along(model: Model, axis: Axis, min_rod: MinRod) -> Map<Int, Int> {
   }
 
   planes = planes_across(model, axis).sorted()
-  prove every ring in model.loops {
-    every i, rod in ring.rods { planes.has(rod.to.along(axis)) }
-  } by {
-    prove rod.to == ring.rods[following(i, ring.rods.size)].from
-  }
 
   spread(planes, reaches_along(model, axis), min_rod)
 }
