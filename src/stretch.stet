@@ -3,7 +3,7 @@ part proofs/stretch
 
 import ./gaps { Places, have_same_layout, keeps_planes_in_order, move_planes, planes_across }
 import ./grid { Axis, Rod }
-import ./model { Loop, Model, following, span }
+import ./model { Loop, Model, span }
 
 pub type MinRod = Int where 1 <= it <= 100
 
