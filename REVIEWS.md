@@ -49,3 +49,44 @@ has settled that, and README.md warns of it.
 - Wrong and clashing options, a link, a pipe and a folder as the file, and the output as the input.
 - Chains, nested and Borromean rings, torus knots, braids, and tangles that fill a cube of up to
   4,096 points. On twenty rings or a dozen knots, `--identify` took at most twice the report's time.
+
+## 2027-01-08, at 09c7ba2
+No bug found. This review looked where the one above didn't, and that one's questions still stand.
+
+### For the owner to decide
+Each follows from a rule in README.md or NOTES.md, and was seen in the built program.
+
+1. **May `--identify` miss a link that the ordinary report shows?** For these four loops, the report
+   says "Some or all of the loops are linked", as they have 9 colorings and not 81, and then "For
+   stronger tests, use --identify". That prints `undecided: r0 | r1 | r2 | r3`. It only counts
+   colorings for pairs, and this link's polynomial is 0, as a separate calculation confirmed. It's a
+   four-loop relative of the Borromean rings, and those with five and six loops did the same.
+
+       r0 at 0,3,3: x+4 z+2 x-4 z-2
+       r1 at 1,2,0: x+2 z+4 y+2 z-4 x-2 z+4 y-2 z-4
+       r2 at 2,0,1: y+6 z+2 y-2 z-1 y-2 z+1 y-2 z-2
+       r3 at 0,1,2: x+4 y+4 x-4 y-4
+
+2. **May the shorter model need more connectors than the teacher's own?** This one goes from 120
+   units to 78, but from 28 rods and connectors to 31. The report's first two lines do show that.
+
+       r0 at 0,0,0: x+4 y+6 z+4 x-2 y-4 z-8 y+4 z+6 y-2 x+4 z-4 x-6 z+2 y-4
+       r1 at 1,1,1: x+4 y+6 z+4 x-2 y-4 z-8 y+4 z+6 y-2 x+4 z-4 x-6 z+2 y-4
+
+3. **Should separate knots stretch each other?** With `--min-rod 2`, examples/trefoil.txt takes 36
+   units, for each of 40 seeds. Four copies in one file, starting 30 apart along x, take 40 each.
+   That's the ticket's rule, since they share planes, but a run for each knot would save material.
+
+### What was tried
+- The printed report, on 1,500 random models and again on their results, some at the coordinate
+  limits. A separate reader checked the totals, parts list and building instructions against the
+  steps. It followed each loop around the diagram, and checked every start label, and every
+  crossing's number, sign and rods against the table. All agreed, as did one with 1,182 crossings.
+- How well it tightens. All of 300 tangled unknots became squares, and 30 trefoils in one file all
+  reached 24 units. On 60 models, more rounds never gave a longer result, even with `--min-rod 3`.
+- Times on about 50 shapes, such as spirals, key rings, chain mail, plaits, Borromean rings inside
+  each other, a dozen parallel knots and 5,000 separate loops. `--identify` took about as long as
+  tightening. The slowest was 200 concentric squares in one plane, at 65 to 83 s, though they're only
+  800 units when tight. A hundred took 7 s, and no classroom has that many.
+- The three examples cut short at every byte, input that arrives in pieces, UTF-16, odd file names,
+  wide characters in names, extreme seeds, a full disk, and closed input and output.
