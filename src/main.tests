@@ -138,6 +138,37 @@ test "a stretched model may be as long as the one that came in, but no longer" w
   })
 }
 
+// No rod is under 2, but it takes 36 units once it's tightened and stretched.
+const fitting_trefoil = "x+3 y+3 z+2 x-2 y-2 z-3 x+3 z+3 x-2 z-2 y+2 x-2 y-3"
+
+test "a model that fits the kit is printed where it stood, if stretching does worse"
+    with scenarios {
+  (options, start, steps) = each(
+    ("", "0,0,1", fitting_trefoil),
+    ("--seed 7", "10,-5,8", fitting_trefoil.replace("z+2", "z+1 z+1")),
+  )
+
+  with_tool(() => {
+    expect run_command("--steps --min-rod 2 {options}", input: "trefoil at {start}: {steps}")
+      == CommandResult { stdout: "trefoil at {start}: {fitting_trefoil}\n" }
+  })
+}
+
+test "the report describes the given model when that's the one printed" with scenarios {
+  with_tool(() => {
+    report = run_command("--min-rod 2 --rounds 20", input: fitting_trefoil).stdout
+    expect report.contains("After:  32 units, 13 rods")
+    expect report.contains("loop at 0,0,0: {fitting_trefoil}\n")
+  })
+}
+
+test "a model with a short rod is still refused if stretching makes it longer" with scenarios {
+  with_tool(() => {
+    refusal = run_command("--steps --min-rod 3", input: "trefoil at 0,0,1: {fitting_trefoil}")
+    expect refusal.exit_code == 1 and refusal.stdout == "" and refusal.stderr.contains("--min-rod")
+  })
+}
+
 test "--min-rod 1 changes nothing" with scenarios {
   mode = each("", "--steps", "--identify")
   with_tool(() => {
