@@ -43,6 +43,15 @@ claim before Report.new(given, printed) {
     and any cli.read<Options> returned options { has_no_rod_under(printed, options.min_rod) }
 }
 
+// A model that fits the kit never comes back with more units, or as many in more rods.
+claim before Report.new(given, printed) {
+  every cli.read<Options> returned options {
+    if has_no_rod_under(given, options.min_rod) {
+      (printed.length(), printed.rod_count()) <= (given.length(), given.rod_count())
+    }
+  }
+}
+
 // --identify looks at the search's result itself.
 claim before Report.identification(_, _, _) {
   any stretch.stretch(from, _) returned to { from == to }
@@ -66,6 +75,13 @@ fn read_input(file: cli.FileOrDash?) -> List<u8> {
 }
 
 fn main() -> u8 {
+  // A model that fits the kit is never refused.
+  claim every cli.read<Options> returned options {
+    every notation.read_model returned given {
+      if has_no_rod_under(given, options.min_rod) { result == 0 }
+    }
+  }
+
   options = cli.read<Options>("tighten") catch e { return cli.report(e) }
   input = read_input(options.file) catch e { return report_error(2, "{e}") }
   text = input.utf8() else return report_error(1, "the input isn't UTF-8 text")
