@@ -1,10 +1,6 @@
 # Notes
 
 ## Open questions
-- May `--min-rod` make a model longer than the one that came in? The ticket doesn't lift rule 6, so
-  here it may not: the command prints nothing, gives both lengths and exits 1. So a trefoil that's
-  already tight, at 24 units, is refused with `--min-rod 2`, where a loose one of 58 gives 36. A
-  model is refused even if its own rods were long enough, since only the stretched one is printed.
 - Should a square that's stretched into an oblong still be called unknotted? Here it's undecided,
   since the report describes the stretched model, and an oblong isn't a simple square (rule 5).
 - Does rule 9 cover a report with `--min-rod`? Here the "ordinary report" is the one without it,
@@ -28,6 +24,8 @@
 9. With the same rounds and seed, `--identify` gives every loop that the ordinary report calls
    knotted or unknotted that verdict, and puts every pair that it calls linked in one group.
 10. With `--min-rod N`, no printed rod is shorter than N.
+11. A model whose own rods are all at least N is never refused by `--min-rod N`, and never comes
+    back with more units, or as many in more rods.
 
 ## Other rules
 - A simple square is four equal rods of any size. An oblong isn't one.

@@ -28,12 +28,18 @@ claim before Console.print(_) { Report.new returned _ }
 claim never uses Stdout except [Console.print, cli.read, cli.report]
 
 // They're compared between the model that was read and the search's result for it, once stretched.
+// The given model takes that one's place only if it fits the kit, and is shorter.
 claim before Report.new(given, printed) {
   (any notation.read_model(_) returned model { model == given })
     and any search.tighten(start, _, _) returned end {
-      start == given
-        and have_same_layout(end, printed)
-        and any stretch.stretch(from, _) returned to { from == end and to == printed }
+      start == given and any stretch.stretch(from, min_rod) returned to {
+        keeps_given = has_no_rod_under(given, min_rod)
+          and (given.length(), given.rod_count()) < (to.length(), to.rod_count())
+
+        from == end
+          and have_same_layout(end, to)
+          and printed == if keeps_given { given } else { to }
+      }
     }
 }
 
@@ -54,7 +60,7 @@ claim before Report.new(given, printed) {
 
 // --identify looks at the search's result itself.
 claim before Report.identification(_, _, _) {
-  any stretch.stretch(from, _) returned to { from == to }
+  any stretch.best_for_kit(_, tight, _) returned printed { printed == tight }
 }
 
 // A loop that's tightened alone gets the same rounds and seed as the whole model did.
@@ -87,12 +93,12 @@ fn main() -> u8 {
   text = input.utf8() else return report_error(1, "the input isn't UTF-8 text")
   original = notation.read_model(text) catch e { return report_error(1, "{e}") }
   tight = search.tighten(original, options.rounds, options.seed)
-  stretched = stretch.stretch(tight, options.min_rod)
-  if stretched.length() > original.length() {
-    return report_error(1, too_long(original, stretched, options.min_rod))
+  printed = stretch.best_for_kit(original, tight, options.min_rod)
+  if printed.length() > original.length() {
+    return report_error(1, too_long(original, printed, options.min_rod))
   }
 
-  report = Report(original, stretched)
+  report = Report(original, printed)
   if options.steps {
     for line in report.steps() { Console.print(line) }
   } else if options.identify {

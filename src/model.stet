@@ -217,3 +217,7 @@ pub fn Model.only(self, rings: [Int]) -> Model {
 
 pub fn Model.length(self) -> i128 { @loops.sum(ring => ring.length()) }
 pub fn Model.rod_count(self) -> Int { @loops.sum(ring => ring.rods.size) }
+
+pub fn is_shorter(model: Model, other: Model) -> Bool {
+  (model.length(), model.rod_count()) < (other.length(), other.rod_count())
+}

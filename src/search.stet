@@ -2,7 +2,7 @@
 import random
 import ./gaps { close_gaps, have_same_layout }
 import ./grid { Direction, Point, Rod }
-import ./model { Model }
+import ./model { Model, is_shorter }
 import ./tangle { Tangle }
 
 // How many moves each stage of a round tries, for each unit of the model's length.
@@ -48,10 +48,6 @@ pub fn tighten(original: Model, rounds: Size, seed: Int) -> Model {
   }
 
   best
-}
-
-fn is_shorter(model: Model, other: Model) -> Bool {
-  (model.length(), model.rod_count()) < (other.length(), other.rod_count())
 }
 
 // Whether the second model comes from the first by just safe moves, and changing the widths of

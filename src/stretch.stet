@@ -3,7 +3,7 @@ part proofs/stretch
 
 import ./gaps { Places, have_same_layout, keeps_planes_in_order, move_planes, planes_across }
 import ./grid { Axis, Rod }
-import ./model { Loop, Model, span }
+import ./model { Loop, Model, is_shorter, span }
 
 pub type MinRod = Int where 1 <= it <= 100
 
@@ -13,6 +13,18 @@ pub spec fn has_no_rod_under(model: Model, min_rod: Int) -> Bool {
   }
 }
 
+fn fits(model: Model, min_rod: MinRod) -> Bool {
+  claim result == has_no_rod_under(model, min_rod)
+
+  model.loops.all(ring => ring.rods.all(rod => rod.length() >= min_rod))
+}
+
+// Stretching can add more than tightening saved, so a given model that fits may be the better one.
+pub fn best_for_kit(given: Model, tight: Model, min_rod: MinRod) -> Model {
+  stretched = stretch(tight, min_rod)
+  if fits(given, min_rod) and is_shorter(given, stretched) { given } else { stretched }
+}
+
 pub fn stretch(model: Model, min_rod: MinRod) -> Model {
   claim has_no_rod_under(result, min_rod)
   claim if has_no_rod_under(model, min_rod) { result == model }
@@ -20,7 +32,7 @@ pub fn stretch(model: Model, min_rod: MinRod) -> Model {
   // Only the widths of gaps change, so it's the same knot or link.
   claim have_same_layout(model, result)
 
-  if model.loops.all(ring => ring.rods.all(rod => rod.length() >= min_rod)) { return model }
+  if fits(model, min_rod) { return model }
 
   places = Places {
     xs: places_along(model, :x, min_rod),

@@ -32,6 +32,20 @@ test "a model as wide as can be is stretched without overflow" {
     == read_model("a at {low},{low},0: x+{long} y+100 x-{long} y-100")
 }
 
+test "the given model is kept just if it fits, and has fewer units or as many in fewer rods" {
+  six_rods = read_model("x+1 y+1 z+1 x-1 y-1 z-1")  // It's stretched to 12 units.
+  (steps, is_kept) = each(
+    ("x+3 y+2 x-3 y-2", true),
+    ("x+4 y+2 x-4 y-2", true),
+    ("y+2 x+2 z+2 y-2 x-2 z-2", false),
+    ("x+5 y+2 x-5 y-2", false),
+    ("x+4 y+1 x-4 y-1", false),
+  )
+
+  given = read_model(steps)
+  expect best_for_kit(given, six_rods, 2) == if is_kept { given } else { stretch(six_rods, 2) }
+}
+
 // Moves a plane and all that's above it up by one unit.
 fn nudged(model: Model, up: Direction, plane: Int) -> Model {
   Model.of(model.loops.map(ring => {
