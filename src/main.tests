@@ -6,6 +6,7 @@ const two_rings: Str = embed "../examples/two-rings.txt"
 const borromean_rings: Str = embed "../examples/borromean-rings.txt"
 const two_rings_report: Str = embed "../test/two-rings.out"
 const stretched_report: Str = embed "../test/two-rings-stretched.out"
+const three_rings_report: Str = embed "../test/three-rings-stretched.out"
 const borromean_report: Str = embed "../test/borromean-rings.out"
 
 fn with_tool(scene: fn()) {
@@ -117,12 +118,13 @@ test "the whole report describes the stretched model" with scenarios {
   })
 }
 
-test "a square that's stretched into an oblong isn't called unknotted" with scenarios {
+test "a square that's stretched into an oblong is still called unknotted" with scenarios {
   input = "{two_rings}spare at 0,20,0: x+9 z+7 x-9 z-7"
   with_tool(() => {
+    expect run_command("--min-rod 2", input) == CommandResult { stdout: three_rings_report }
     expect run_command("--rounds 20 --seed 3", input).stdout.contains("red is unknotted")
     report = run_command("--min-rod 4 --rounds 20 --seed 3", input).stdout
-    expect report.contains("red is undecided") and report.contains("blue is unknotted")
+    expect report.contains("red is unknotted") and report.contains("blue is unknotted")
   })
 }
 
@@ -159,6 +161,17 @@ test "the report describes the given model when that's the one printed" with sce
     report = run_command("--min-rod 2 --rounds 20", input: fitting_trefoil).stdout
     expect report.contains("After:  32 units, 13 rods")
     expect report.contains("loop at 0,0,0: {fitting_trefoil}\n")
+  })
+}
+
+test "a loop that became a square is unknotted when the given model is printed" with scenarios {
+  oblong = "oblong at 0,0,9: x+3 y+2 x-3 y-2\n"
+  input = "{fitting_trefoil}\n{oblong}square at 0,0,12: x+2 y+2 x-2 y-2"
+  with_tool(() => {
+    report = run_command("--min-rod 2 --rounds 20", input).stdout
+    expect report.contains(oblong)
+    expect report.contains("oblong is unknotted: it was a simple square in the tightened model.")
+    expect report.contains("square is unknotted: it has been reduced to a simple square.")
   })
 }
 
