@@ -1,5 +1,6 @@
 // These tests run the real main on a simulated machine.
 import server/scenarios { CommandResult, run_command, start_command, write_file }
+import ./braids { Braid, closure }
 
 const trefoil: Str = embed "../examples/trefoil.txt"
 const two_rings: Str = embed "../examples/two-rings.txt"
@@ -172,6 +173,39 @@ test "a loop that became a square is unknotted when the given model is printed" 
     expect report.contains(oblong)
     expect report.contains("oblong is unknotted: it was a simple square in the tightened model.")
     expect report.contains("square is unknotted: it has been reduced to a simple square.")
+  })
+}
+
+type ShortBraid = Braid where it.size <= 5
+type LongerRod = Int where 2 <= it <= 4
+
+// A braid's loops, with no rod under `min_rod`, and a ring that lies across their planes.
+fn fitting_model(braid: Braid, min_rod: MinRod) -> Text {
+  loops = notation.write_model(stretch.stretch(closure(braid), min_rod)).join("\n")
+  "{loops}\nspare at 0,-9,0: x+9 z+7 x-9 z-7"
+}
+
+fn squares_in(steps: Str) -> List<Text> {
+  notation.read_model(steps).loops.filter(ring => ring.is_simple_square()).map(ring => ring.name)
+}
+
+fn called_unknotted(report: Str) -> Set<Text> {
+  lines = report.lines().filter(line => line.contains(" is unknotted: "))
+  Set.of(lines.map(line => "{line.trim().cut(' ').0}"))
+}
+
+test "--min-rod calls unknotted the loops that are without it, and those that it prints as squares" (
+  braid: ShortBraid,
+  min_rod: LongerRod,
+  seed: u32,
+) with scenarios {
+  input = fitting_model(braid, min_rod)
+  options = "--rounds 0 --seed {seed}"
+  with_tool(() => {
+    without = called_unknotted(run_command(options, input).stdout)
+    squares = squares_in(run_command("{options} --min-rod {min_rod} --steps", input).stdout)
+    expect called_unknotted(run_command("{options} --min-rod {min_rod}", input).stdout)
+      == without.union(Set.of(squares))
   })
 }
 
