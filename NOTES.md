@@ -1,11 +1,7 @@
 # Notes
 
 ## Open questions
-- Should a square that's stretched into an oblong still be called unknotted? Here it's undecided,
-  since the report describes the stretched model, and an oblong isn't a simple square (rule 5).
-- Does rule 9 cover a report with `--min-rod`? Here the "ordinary report" is the one without it,
-  since `--identify` takes no N above 1. An oblong that's stretched into a square is rightly called
-  unknotted, and `--identify` could still leave that loop undecided.
+None.
 
 ## Rules that must always hold
 1. A model is accepted only if every loop closes and no two strands touch, and the model that's
@@ -21,11 +17,13 @@
 7. Loops are called held together only if they can't be pulled apart, and are put in different parts
    only if they can. Every loop is in exactly one part.
 8. A loop's polynomial is exact, and the same however the model is bent, moved or tightened.
-9. With the same rounds and seed, `--identify` gives every loop that the ordinary report calls
-   knotted or unknotted that verdict, and puts every pair that it calls linked in one group.
+9. With the same rounds and seed, `--identify` gives every loop that the report without `--min-rod`
+   calls knotted or unknotted that verdict, and puts every pair that it calls linked in one group.
 10. With `--min-rod N`, no printed rod is shorter than N.
 11. A model whose own rods are all at least N is never refused by `--min-rod N`, and never comes
     back with more units, or as many in more rods.
+12. With the same rounds and seed, a report with `--min-rod` calls unknotted every loop that the
+    report without it does.
 
 ## Other rules
 - A simple square is four equal rods of any size. An oblong isn't one.

@@ -4,37 +4,44 @@ import unicode
 import ./invariants { Colorings, Invariants }
 import ./model { Loop, Model, is_square }
 
-pub table Verdict | wording: Str {
-  unknotted       | "is unknotted: it has been reduced to a simple square."
-  knotted         | "is knotted: it has more than the 3 colorings of a plain ring."
-  undecided       | "is undecided: it didn't become a square, and its colorings show no knot."
+table Verdict | wording: Str {
+  unknotted   | "is unknotted: it has been reduced to a simple square."
+  was_square  | "is unknotted: it was a simple square in the tightened model."
+  knotted     | "is knotted: it has more than the 3 colorings of a plain ring."
+  undecided   | "is undecided: it didn't become a square, and its colorings show no knot."
 }
 
-fn judge(ring: Loop, colorings: Colorings) -> Verdict {
+fn judge(ring: Loop, tight: Loop, colorings: Colorings) -> Verdict {
   // A loop is called unknotted only when it has been reduced to a simple square.
   claim (result == :unknotted) == is_square(ring)
-  claim (result == :knotted) == (not is_square(ring) and colorings.exponent > 1)
+  claim (result == :was_square) == (not is_square(ring) and is_square(tight))
+  claim (result == :knotted)
+    == (not is_square(ring) and not is_square(tight) and colorings.exponent > 1)
 
   if ring.is_simple_square() { return :unknotted }
+  if tight.is_simple_square() { return :was_square }
   if colorings.exponent > 1 { :knotted } else { :undecided }
 }
 
 const no_link_shown = "Neither count shows a link, which doesn't prove that the loops come apart."
 const stronger_tests = "For stronger tests, use --identify."
 
-// The invariants have to be those of this model.
-pub fn conclusions(model: Model, found: Invariants) -> List<Text> {
-  // Each loop has a line, whose verdict rests on that loop's own shape and colorings.
+// The invariants have to be those of this model. `tight` has the same loops as the search left
+// them.
+pub fn conclusions(model: Model, tight: Model, found: Invariants) -> List<Text> {
+  require model.loops.size == tight.loops.size
+
+  // Each loop has a line, whose verdict rests on that loop's own shapes and colorings.
   claim result.size >= model.loops.size
   claim every i, ring in model.loops {
     found.loop_colorings.get(i) is some(own)
-      and result[i] == "{ring.name} {judge(ring, own).wording}"
+      and result[i] == "{ring.name} {judge(ring, tight.loops[i], own).wording}"
   }
 
   // Loops are called linked just when their numbers aren't those of loops that lie apart.
   spec has_only_colorings = model.loops.size > 1 and found.linking_numbers.is_empty()
   spec has_undecided = any i, ring in model.loops {
-    found.loop_colorings.get(i) is some(own) and judge(ring, own) == :undecided
+    found.loop_colorings.get(i) is some(own) and judge(ring, tight.loops[i], own) == :undecided
   }
 
   claim result.size
@@ -50,7 +57,10 @@ pub fn conclusions(model: Model, found: Invariants) -> List<Text> {
 
   claim if has_undecided { result.last() == stronger_tests }
 
-  verdicts = List.filled_by(model.loops.size, i => judge(model.loops[i], found.loop_colorings[i]))
+  verdicts = List.filled_by(
+    model.loops.size,
+    i => judge(model.loops[i], tight.loops[i], found.loop_colorings[i]),
+  )
   var lines = List<Text>()
   for i, ring in model.loops { lines.push("{ring.name} {verdicts[i].wording}") }
 

@@ -1,11 +1,12 @@
 // What --identify prints.
 import big { Integer }
 import ./alexander { knot_coefficients }
-import ./evidence { Verdict }
 import ./groups { groups_of }
 import ./model { Model, is_square }
 import ./search { tighten }
 import ./separation { parts_of }
+
+type Verdict = unknotted | knotted | undecided
 
 // `tight` has to be the search's result for the given model, with these rounds and this seed.
 pub fn lines(given: Model, tight: Model, rounds: Size, seed: Int) -> List<Text> {

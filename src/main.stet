@@ -58,6 +58,11 @@ claim before Report.new(given, printed) {
   }
 }
 
+// The verdicts take in the search's result, whichever model is printed.
+claim before Report.write(_, tight, _) {
+  any search.tighten(_, _, _) returned end { end == tight }
+}
+
 // --identify looks at the search's result itself.
 claim before Report.identification(_, _, _) {
   any stretch.best_for_kit(_, tight, _) returned printed { printed == tight }
@@ -104,7 +109,7 @@ fn main() -> u8 {
   } else if options.identify {
     for line in report.identification(options.rounds, options.seed) { Console.print(line) }
   } else {
-    report.write(line => Console.print(line))
+    report.write(tight, line => Console.print(line))
   }
 
   0

@@ -37,14 +37,15 @@ pub fn Report.identification(self, rounds: Size, seed: Int) -> List<Text> {
   identify.lines(@before.model, @after.model, rounds, seed)
 }
 
-pub fn Report.write(self, print: fn(Str)) {
+// `tight` has to be the search's result, which isn't always the model that's printed.
+pub fn Report.write(self, tight: Model, print: fn(Str)) {
   Study { model, seen, invariants } = @after
   print("Before: {@before.summary()}")
   print("After:  {@after.summary()}")
 
   comparison = evidence.comparison(model, @before.invariants, invariants)
   write_section("Evidence", lines_of(comparison), print)
-  write_section("Conclusions", evidence.conclusions(model, invariants), print)
+  write_section("Conclusions", evidence.conclusions(model, tight, invariants), print)
   write_section("Steps", @steps(), print)
   write_section("Parts", parts(model), print)
   for ring in model.loops {
