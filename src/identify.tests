@@ -110,6 +110,25 @@ test "pairs with linking number 0 are held by their polynomial or their coloring
     """
 }
 
+// These have 9 colorings. Their polynomial is 0, and any three of them come apart.
+const four_rings = """
+  r0 at 0,3,3: x+4 z+2 x-4 z-2
+  r1 at 1,2,0: x+2 z+4 y+2 z-4 x-2 z+4 y-2 z-4
+  r2 at 2,0,1: y+6 z+2 y-2 z-1 y-2 z+1 y-2 z-2
+  r3 at 0,1,2: x+4 y+4 x-4 y-4
+  """
+
+test "four loops can be held by their colorings alone" {
+  expect identified(read_model(four_rings), 2)
+    == [0, 1, 2, 3].map(n => "r{n}: unknotted, polynomial 1") + ["held together: r0 r1 r2 r3"]
+}
+
+test "colorings hold a set that's less than its whole part" {
+  trefoil = "trefoil at 3,-2,1: x+3 y+3 z+2 x-2 y-2 z-3 x+3 z+3 x-2 z-2 y+2 x-2 y-3"
+  expect identified(read_model("{four_rings}\n{trefoil}"), 0)[4..]
+    == ["trefoil: knotted, polynomial 1 -1 1", "undecided: r0 r1 r2 r3 | trefoil"]
+}
+
 test "loops that no wall parts and no number holds are undecided" {
   model = read_model("""
     a at 0,2,1: x+4 y-1 z+3 y+2 z-4 y-3 x-2 z+2 y+3 z+1 y+1 x+3 y-2 x-5 z-2
