@@ -1,4 +1,6 @@
 import ./braids { Braid, closure, crumpled }
+import ./chains { brunnian_chain }
+import ./model { Loop }
 import ./notation { read_model }
 
 fn grouped(model: Model) -> List<List<Int>> {
@@ -39,20 +41,48 @@ test "three loops are tried together, whichever of them is in the middle" {
   expect grouped(rings.only(order)) == [[0, 1, 2], [3]]
 }
 
+// The loops whose bits are set.
+fn rings_in(bits: Int, model: Model) -> List<Int> {
+  List.filled_by(model.loops.size, ring => ring).filter(ring => ((bits >> ring) & 1) == 1)
+}
+
+fn view_of(bits: Int, model: Model) -> Projection {
+  clearest(Model.of(rings_in(bits, model).map(ring => model.loops[ring])))
+}
+
+// The sets, as bits, whose colorings aren't the product of their two sides' for any division.
+fn plain_held_by_colorings(model: Model) -> List<Int> {
+  if model.loops.size > 8 { return [] }
+
+  sets = List.filled_by(1 << model.loops.size, bits => bits)
+  counts = sets.map(bits => 3.pow(Invariants.of(view_of(bits, model)).model_colorings.exponent))
+  sets.filter(bits => sets.all(side => {
+    side == 0
+      or side == bits
+      or (side & bits) != side
+      or counts[side] * counts[bits - side] != counts[bits]
+  }))
+}
+
+fn is_plainly_linked(seen: Projection) -> Bool {
+  Invariants { linking_numbers: numbers, loop_colorings, model_colorings } = Invariants.of(seen)
+  is_linked_pair = loop_colorings is [a, b]
+    and (numbers.size > 0 or model_colorings.exponent != a.exponent + b.exponent)
+
+  is_linked_pair or not polynomial_of(seen).is_zero()
+}
+
 // Tries every set that the rules name, and joins groups until none share a loop.
 fn plain_groups(model: Model) -> List<List<Int>> {
   count = model.loops.size
   var groups = List.filled_by(count, ring => Set.of([ring]))
+  by_colorings = plain_held_by_colorings(model)
   for bits in 0..(1 << count) {
-    rings = List.filled_by(count, ring => ring).filter(ring => ((bits >> ring) & 1) == 1)
-    if rings.size < 2 or (rings.size > 3 and rings.size < count) { continue }
+    rings = rings_in(bits, model)
+    if rings.size < 2 { continue }
 
-    seen = clearest(Model.of(rings.map(ring => model.loops[ring])))
-    Invariants { linking_numbers: numbers, loop_colorings, model_colorings } = Invariants.of(seen)
-    is_linked_pair = loop_colorings is [a, b]
-      and (numbers.size > 0 or model_colorings.exponent != a.exponent + b.exponent)
-
-    if is_linked_pair or not polynomial_of(seen).is_zero() {
+    is_tried = rings.size <= 3 or rings.size == count
+    if by_colorings.has(bits) or (is_tried and is_plainly_linked(view_of(bits, model))) {
       met = groups.filter(group => group.has_any(Set.of(rings))).flat_map(group => group.keys())
       groups.retain(group => not group.has_any(Set.of(rings)))
       groups.push(Set.of(met))
@@ -68,4 +98,25 @@ test "the groups are those that trying every set gives" (braid: Braid, seed: u32
   for model in [crumpled(braid, seed), crumpled(undone, seed)] {
     expect grouped(model) == plain_groups(model)
   }
+}
+
+// The chain's loops, and then the braid's, which lie far above them.
+fn beside(chain: Model, braid: [braids.Twist]) -> Model {
+  lifted = closure(braid).loops.map(ring => {
+    Loop.through(ring.name, ring.rods.map(rod => rod.from.moved(:up, 9)))
+  })
+
+  Model.of(chain.loops + lifted)
+}
+
+type ChainSize = Int where 4 <= it <= 5
+type ShortBraid = Braid where it.size <= 6
+
+test "so are those of a chain that only colorings hold, among other loops" (
+  count: ChainSize,
+  braid: ShortBraid,
+  seed: u32,
+) {
+  model = beside(brunnian_chain(count, seed), braid)
+  expect grouped(model) == plain_groups(model)
 }

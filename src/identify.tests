@@ -1,6 +1,7 @@
 import sim
 import tasks
 import ./braids { Braid, closure, crumpled }
+import ./chains { brunnian_chain }
 import ./evidence
 import ./invariants { Invariants }
 import ./notation { read_model }
@@ -170,6 +171,10 @@ test "a square of any size in the tightened model is enough, and an oblong isn't
     == "jammed: {verdict}, polynomial 1"
 }
 
+fn names_in(group: Str, model: Model) -> Int {
+  model.loops.count(ring => group.contains(" {ring.name} "))
+}
+
 fn check_against_report(given: Model, seed: Int) {
   tight = tighten(given, 0, seed)
   found = lines(given, tight, 0, seed)
@@ -185,6 +190,7 @@ fn check_against_report(given: Model, seed: Int) {
       [a, "and", b, "are", "linked"] =>
         expect groups.any(group => group.contains(" {a} ") and group.contains(" {b} "))
       ["The", "loops", "are", "linked"] => expect found[2..] == ["held together: loop1 loop2"]
+      ["Some", "or", "all", ..] => expect groups.any(group => names_in(group, given) >= 2)
       else => {}
     }
   }
@@ -198,4 +204,13 @@ test "nothing that the ordinary report concludes is lost" (braid: ShortBraid, se
 
 test "nor is Whitehead's link, which the report shows by colorings alone" {
   check_against_report(closure([1, 1, -2, 1, -2]), seed: 1)
+}
+
+type ChainSize = Int where 3 <= it <= 8
+
+test "nor is a link of up to eight loops that needs every one of them" (
+  count: ChainSize,
+  seed: u32,
+) {
+  check_against_report(brunnian_chain(count, seed), seed)
 }
