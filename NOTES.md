@@ -24,6 +24,8 @@ None.
     back with more units, or as many in more rods.
 12. With the same rounds and seed, a report with `--min-rod` calls unknotted every loop that the
     report without it does.
+13. For a model of up to eight loops, if the report says that any are linked, `--identify` shows a
+    group of two or more.
 
 ## Other rules
 - A simple square is four equal rods of any size. An oblong isn't one.

@@ -28,7 +28,13 @@ fn rectangle(name: Str, from: Point, to: Point, depth: Int) -> Loop {
 fn folded_band(place: Int, half_width: Int) -> Loop {
   (x, y, high, low) = (half_width, place, fold_height(place), fold_height(place) - 3)
   Loop.through("band{place}", [
-    Point(-x, -y, low), Point(x, -y, low), Point(x, -y, high), Point(x, y, high),
-    Point(x, y, low), Point(-x, y, low), Point(-x, y, high), Point(-x, -y, high),
+    Point(-x, -y, low),
+    Point(x, -y, low),
+    Point(x, -y, high),
+    Point(x, y, high),
+    Point(x, y, low),
+    Point(-x, y, low),
+    Point(-x, y, high),
+    Point(-x, -y, high),
   ])
 }

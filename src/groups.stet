@@ -1,15 +1,21 @@
 // Finds which of a part's loops are held together. Loops are named by their positions in the part.
 import ./alexander { polynomial_of }
+import ./divisions { held_by_colorings }
 import ./invariants { Invariants, linking_numbers }
 import ./model { Model }
 import ./projection { Projection, clearest }
+
+// In a part of up to this many loops, the colorings of every set of them are counted.
+const max_loops_for_every_set = 8
 
 // Whether the numbers show that these loops can't be pulled apart.
 spec fn are_shown_held(part: Model, rings: [Int]) -> Bool {
   rings.size >= 2
     and part.has_each_once(rings)
     and ((rings is [a, b] and linking_numbers(clearest(part)).has((a, b)))
-      or are_held(part.only(rings)))
+      or are_held(part.only(rings))
+      or (part.loops.size <= max_loops_for_every_set
+        and held_by_colorings(part).any(held => held == rings)))
 }
 
 // Whether the numbers allow that the loops on this side might come away from the rest.
@@ -66,6 +72,14 @@ pub fn groups_of(part: Model) -> List<Int> {
 
   if part.loops.size > 3 {
     join_if_held(edit labels, part, List.filled_by(part.loops.size, ring => ring))
+  }
+
+  if part.loops.size <= max_loops_for_every_set and labels.any(label => label != labels[0]) {
+    for rings in held_by_colorings(part) {
+      invariant are_sound(part, labels)
+
+      join(edit labels, part, rings)
+    }
   }
 
   labels

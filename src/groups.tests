@@ -100,13 +100,13 @@ test "the groups are those that trying every set gives" (braid: Braid, seed: u32
   }
 }
 
-// The chain's loops, and then the braid's, which lie far above them.
-fn beside(chain: Model, braid: [braids.Twist]) -> Model {
-  lifted = closure(braid).loops.map(ring => {
-    Loop.through(ring.name, ring.rods.map(rod => rod.from.moved(:up, 9)))
-  })
+fn lifted(ring: Loop) -> Loop {
+  Loop.through(ring.name, ring.rods.map(rod => rod.from.moved(:up, 20)))
+}
 
-  Model.of(chain.loops + lifted)
+// The chain's loops, and then the braid's, which lie far above them.
+fn beside(chain: Model, braid: Braid) -> Model {
+  Model.of(chain.loops + closure(braid).loops.map(lifted))
 }
 
 type ChainSize = Int where 4 <= it <= 5
@@ -119,4 +119,21 @@ test "so are those of a chain that only colorings hold, among other loops" (
 ) {
   model = beside(brunnian_chain(count, seed), braid)
   expect grouped(model) == plain_groups(model)
+}
+
+test "every set is tried in a part of eight loops, and not in one of nine" {
+  expect grouped(brunnian_chain(8, seed: 1)) == [[0, 1, 2, 3, 4, 5, 6, 7]]
+  expect grouped(beside(brunnian_chain(7, seed: 1), [])) == [[0, 1, 2, 3, 4, 5, 6], [7]]
+  expect grouped(beside(brunnian_chain(8, seed: 1), [])).size == 9
+}
+
+test "colorings hold no loops of a chain that has lost one" (count: ChainSize, seed: u32) {
+  rest = brunnian_chain(count + 1, seed).only(List.filled_by(count, ring => ring))
+  expect grouped(rest).size == count
+}
+
+test "two chains side by side are two groups" {
+  other = brunnian_chain(4, seed: 2).loops
+  expect grouped(Model.of(brunnian_chain(4, seed: 1).loops + other.map(lifted)))
+    == [[0, 1, 2, 3], [4, 5, 6, 7]]
 }

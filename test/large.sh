@@ -34,6 +34,19 @@ awk 'BEGIN {
 if grep -q '^held together' out; then exit 1; fi
 [ "$(grep -v polynomial out | grep -o 'r[0-9][0-9]*' | wc -l)" -eq 100 ]
 
+# Eight loops that only their colorings hold together, with five trefoils tied in all but the last.
+awk 'BEGIN {
+  for (i = 0; i < 5; i++) knots = knots "x+3 y+3 z+2 x-2 y-2 z-3 x+3 z+3 x-2 z-2 y+2 x-2 y+1 z+4 x+6 y-4 z-4 x+1 "
+  printf "top at -800,0,200: %s x+1565 z-200 x-1600 z+200\n", knots
+  for (i = 1; i < 7; i++) {
+    x = 200 * (8 - i); y = 200 * i
+    printf "band%d at -%d,-%d,-%d: %s x+%d z+300 y+%d z-300 x-%d z+300 y-%d z-300\n", i, x / 2, y / 2, y, knots, x - 35, y, x, y
+  }
+  print "bottom at 0,-800,-1100: y+1600 z-300 y-1600 z+300"
+}' > eight
+"$PROGRAM" --identify --rounds 0 eight > out
+[ "$(tail -n 1 out)" = 'held together: top band1 band2 band3 band4 band5 band6 bottom' ]
+
 # The longest rods that there can be, whose total doesn't fit in 64 bits.
 low=-1000000000000000000
 long=2000000000000000000
