@@ -8,6 +8,7 @@ const borromean_rings: Str = embed "../examples/borromean-rings.txt"
 const two_rings_report: Str = embed "../test/two-rings.out"
 const stretched_report: Str = embed "../test/two-rings-stretched.out"
 const three_rings_report: Str = embed "../test/three-rings-stretched.out"
+const eight_report: Str = embed "../test/eight-stretched.out"
 const borromean_report: Str = embed "../test/borromean-rings.out"
 
 fn with_tool(scene: fn()) {
@@ -126,6 +127,15 @@ test "a square that's stretched into an oblong is still called unknotted" with s
     expect run_command("--rounds 20 --seed 3", input).stdout.contains("red is unknotted")
     report = run_command("--min-rod 4 --rounds 20 --seed 3", input).stdout
     expect report.contains("red is unknotted") and report.contains("blue is unknotted")
+  })
+}
+
+const loose_eight = "eight at 0,0,4: x+4 y+6 z+4 x-2 y-4 z-8 y+4 z+6 y-2 x+4 z-4 x-6 z+2 y-4"
+
+test "a report with --min-rod says to leave it out for --identify" with scenarios {
+  with_tool(() => {
+    expect run_command("--min-rod 2 --rounds 20", input: loose_eight)
+      == CommandResult { stdout: eight_report }
   })
 }
 
