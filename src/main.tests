@@ -139,6 +139,30 @@ test "a report with --min-rod says to leave it out for --identify" with scenario
   })
 }
 
+type ShortMinRod = Int where 1 <= it <= 3
+
+test "a command that follows the report's advice works" (min_rod: ShortMinRod?, seed: u32)
+    with scenarios {
+  var options: List<Text> = ["--rounds 0", "--seed {seed}"]
+  if min_rod is some(length) { options.push("--min-rod {length}") }
+
+  input = fitting_model(braids.figure_eight, 3)
+  with_tool(() => {
+    report = run_command(options.join(" "), input).stdout
+    advice = report.lines().first_where(line => line.contains("For stronger tests"))
+      else panic("no number in the report decides a figure eight")
+    (to_add, to_drop) = advice.trim_suffix(".").cut_text(" without ")
+    kept = options.filter(option => not (to_drop is some(name) and option.starts_with(name)))
+    added = to_add.words().filter(word => word.starts_with("--"))
+    outcome = run_command("{kept.join(" ")} {added.join(" ")}", input)
+    expect outcome.exit_code == 0 and outcome.stdout.contains("loop1: knotted")
+
+    // Nothing is dropped needlessly.
+    expect (to_drop is none)
+      == (run_command("{options.join(" ")} --identify", input).exit_code == 0)
+  })
+}
+
 test "a stretched model may be as long as the one that came in, but no longer" with scenarios {
   mode = each("", "--steps")
   with_tool(() => {
