@@ -3,6 +3,7 @@ import big { Nat }
 import unicode
 import ./invariants { Colorings, Invariants }
 import ./model { Loop, Model, is_square }
+import ./stretch { MinRod }
 
 table Verdict | wording: Str {
   unknotted   | "is unknotted: it has been reduced to a simple square."
@@ -24,11 +25,15 @@ fn judge(ring: Loop, tight: Loop, colorings: Colorings) -> Verdict {
 }
 
 const no_link_shown = "Neither count shows a link, which doesn't prove that the loops come apart."
-const stronger_tests = "For stronger tests, use --identify."
+
+table stronger_tests(min_rod: MinRod) -> Str {
+  1    => "For stronger tests, use --identify."
+  else => "For stronger tests, use --identify without --min-rod."
+}
 
 // The invariants have to be those of this model. `tight` has the same loops as the search left
 // them.
-pub fn conclusions(model: Model, tight: Model, found: Invariants) -> List<Text> {
+pub fn conclusions(model: Model, tight: Model, found: Invariants, min_rod: MinRod) -> List<Text> {
   require model.loops.size == tight.loops.size
 
   // Each loop has a line, whose verdict rests on that loop's own shapes and colorings.
@@ -55,7 +60,7 @@ pub fn conclusions(model: Model, tight: Model, found: Invariants) -> List<Text> 
       == (found.model_colorings.exponent == found.loop_colorings.sum(each => each.exponent))
   }
 
-  claim if has_undecided { result.last() == stronger_tests }
+  claim if has_undecided { result.last() == stronger_tests(min_rod) }
 
   verdicts = List.filled_by(
     model.loops.size,
@@ -81,7 +86,7 @@ pub fn conclusions(model: Model, tight: Model, found: Invariants) -> List<Text> 
     )
   }
 
-  if verdicts.has(:undecided) { lines.push(stronger_tests) }
+  if verdicts.has(:undecided) { lines.push(stronger_tests(min_rod)) }
   lines
 }
 

@@ -12,7 +12,7 @@ const distant_borromean_rings = """
 
 // The conclusions, without the last line that they must have if a loop is undecided.
 fn findings(model: Model, found: Invariants) -> List<Text> {
-  var lines = conclusions(model, model, found)
+  var lines = conclusions(model, model, found, min_rod: 1)
   if lines.any(line => line.contains(" is undecided: ")) {
     expect lines.pop() == "For stronger tests, use --identify."
   }

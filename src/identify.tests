@@ -183,7 +183,7 @@ fn check_against_report(given: Model, seed: Int) {
     expect groups.count(group => group.contains(" {ring.name} ")) == Int(given.loops.size > 1)
   }
 
-  for line in evidence.conclusions(tight, tight, Invariants.of(clearest(tight))) {
+  for line in evidence.conclusions(tight, tight, Invariants.of(clearest(tight)), min_rod: 1) {
     match line.cut(':').0.words().list() {
       [name, "is", verdict] if verdict != "undecided" =>
         expect found.any(each => each.starts_with("{name}: {verdict},"))

@@ -59,7 +59,7 @@ claim before Report.new(given, printed) {
 }
 
 // The verdicts take in the search's result, whichever model is printed.
-claim before Report.write(_, tight, _) {
+claim before Report.write(_, tight, _, _) {
   any search.tighten(_, _, _) returned end { end == tight }
 }
 
@@ -109,7 +109,7 @@ fn main() -> u8 {
   } else if options.identify {
     for line in report.identification(options.rounds, options.seed) { Console.print(line) }
   } else {
-    report.write(tight, line => Console.print(line))
+    report.write(tight, options.min_rod, line => Console.print(line))
   }
 
   0

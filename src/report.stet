@@ -7,6 +7,7 @@ import ./invariants { Invariants }
 import ./model { Loop, Model }
 import ./notation
 import ./projection { Projection, RodId, clearest }
+import ./stretch { MinRod }
 
 type Study { model: Model, seen: Projection, invariants: Invariants }
   claim @seen.shows(@model) and @invariants.are_those_of(@seen)
@@ -38,14 +39,14 @@ pub fn Report.identification(self, rounds: Size, seed: Int) -> List<Text> {
 }
 
 // `tight` has to be the search's result, which isn't always the model that's printed.
-pub fn Report.write(self, tight: Model, print: fn(Str)) {
+pub fn Report.write(self, tight: Model, min_rod: MinRod, print: fn(Str)) {
   Study { model, seen, invariants } = @after
   print("Before: {@before.summary()}")
   print("After:  {@after.summary()}")
 
   comparison = evidence.comparison(model, @before.invariants, invariants)
   write_section("Evidence", lines_of(comparison), print)
-  write_section("Conclusions", evidence.conclusions(model, tight, invariants), print)
+  write_section("Conclusions", evidence.conclusions(model, tight, invariants, min_rod), print)
   write_section("Steps", @steps(), print)
   write_section("Parts", parts(model), print)
   for ring in model.loops {

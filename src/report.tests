@@ -21,7 +21,7 @@ test "the parts list counts the rods of every loop, shortest first" {
 
 fn written(report: Report) -> List<Text> {
   var lines = List<Text>()
-  report.write(report.after.model, line => lines.push(line))
+  report.write(report.after.model, 1, line => lines.push(line))
   lines
 }
 
