@@ -293,6 +293,17 @@ test "a bad model exits with 1, and a bad command line with 2" with scenarios {
   })
 }
 
+test "a loop can't be named |, whatever the options" with scenarios {
+  options = each("", "--identify", "--steps", "--min-rod 2")
+  with_tool(() => {
+    expect run_command(options, input: "red: x+6 y+4 x-6 y-4\n| at 3,2,-2: z+4 y+5 z-4 y-5\n")
+      == CommandResult {
+        exit_code: 1,
+        stderr: "tighten: line 2: a loop can't be named |, which --identify prints between groups\n",
+      }
+  })
+}
+
 test "a reader that goes away ends the tool with 141" with scenarios {
   with_tool(() => {
     process = start_command("oblong")
