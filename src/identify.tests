@@ -4,6 +4,7 @@ import ./braids { Braid, closure, crumpled }
 import ./chains { brunnian_chain }
 import ./evidence
 import ./invariants { Invariants }
+import ./model { Loop }
 import ./notation { read_model }
 import ./projection { clearest }
 
@@ -150,6 +151,44 @@ test "a single loop has no line for its part" {
 test "names, and then groups, are in the order of the input" {
   expect part_line(closure([1, 1, 2, -2, 3, 3]).only([3, 0, 1, 2]))
     == "undecided: loop4 loop3 | loop1 loop2"
+}
+
+// What a name may be made of, and how that looks once it's printed.
+table Symbol         | typed: Str | seen: Str {
+  bar                | "|"        | "|"
+  letter             | "a"        | "a"
+  comma              | ","        | ","
+  soft_hyphen        | "\u{ad}"   | ""
+  zero_width_space   | "\u{200b}" | ""
+  variation_selector | "\u{fe0f}" | ""
+  byte_order_mark    | "\u{feff}" | ""
+}
+
+type Spelling = List<Symbol> where it.size <= 3 and it.any(symbol => symbol.seen != "")
+
+fn as_seen(line: Str) -> Text {
+  var seen: Text = line
+  for symbol in Symbol.all { seen = seen.replace(symbol.typed, symbol.seen) }
+  seen
+}
+
+fn groups_read_from(line: Str) -> List<List<Text>> {
+  words = as_seen(line).words().map(word => "{word}")
+  words[1..].split_where(word => word == "|").map(group => copy group)
+}
+
+test "a name is refused just if a part's line couldn't be read with it" (spelling: Spelling) {
+  name = spelling.map(symbol => symbol.typed).join("")
+  [first, second, third] =
+    closure([1, -1, 2, 2]).loops else panic("a ring lies beside a linked pair")
+  part = Model.of([first, Loop { ..second, name }, third])
+  is_readable = groups_read_from(part_line(part)) == [["loop1"], [as_seen(name), "loop3"]]
+  text = notation.write_model(part).join("\n")
+  if is_readable {
+    expect read_model(text) == part
+  } else {
+    expect read_model(text) fails notation.BadLine { number: 2, .. }
+  }
 }
 
 // This isn't a knot, but it jams if it's just pulled tight.
