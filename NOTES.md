@@ -1,7 +1,8 @@
 # Notes
 
 ## Open questions
-None.
+- Should a name that's made only of invisible characters be refused too? `--identify` then seems to
+  leave that loop out of its part's line. Here it's still accepted, since only `|` was ruled out.
 
 ## Rules that must always hold
 1. A model is accepted only if every loop closes and no two strands touch, and the model that's
@@ -45,6 +46,7 @@ None.
 - The first loop may go without a heading, and is then named `loop`.
 - Two loops can't share a name. Capitals and accents make names different, but invisible characters
   and the way that an accent is encoded don't.
+- Invisible characters don't make `|` an allowed name.
 - Coordinates have to stay within 10^18 of 0, so that their differences fit in 64 bits.
 - Coloring counts include the three colorings that use a single color.
 - The crossings are those of the clearest of twelve views along the axes, so there may be more than

@@ -3,6 +3,7 @@ import big { Integer }
 import ./alexander { knot_coefficients }
 import ./groups { groups_of }
 import ./model { Model, is_square }
+import ./notation { group_separator }
 import ./search { tighten }
 import ./separation { parts_of }
 
@@ -33,7 +34,7 @@ fn part_line(part: Model) -> Text {
   for ring, label in groups_of(part) { names.get_or_insert(label, []).push(part.loops[ring].name) }
 
   verdict = if names.size == 1 { "held together" } else { "undecided" }
-  "{verdict}: {names.map((_, group) => group.join(" ")).join(" | ")}"
+  "{verdict}: {names.map((_, group) => group.join(" ")).join(" {group_separator} ")}"
 }
 
 fn own_polynomial(given: Model, tight: Model, ring: Size) -> List<Integer> {

@@ -6,10 +6,14 @@ import ./model { Loop, Model }
 // Within this distance of 0, the difference of any two coordinates fits in an Int.
 const max_coordinate = 1_000_000_000_000_000_000
 
+// --identify prints this word between groups of names, so it can't be a name itself.
+pub const group_separator = "|"
+
 pub type Problem =
   | bad_heading
   | bad_step(Text)
   | out_of_range
+  | separator_as_name
   | repeated_name(Text)
   | no_steps(Text)
   | not_closed(name: Text, start: Point, end: Point)
@@ -23,6 +27,8 @@ pub BadLine is Shown {
       :bad_heading => "expected a heading such as `ring:` or `ring at 1,0,-2:`"
       :bad_step(word) => "expected a step such as x+3 or z-1, but found `{word}`"
       :out_of_range => "a coordinate is more than 10^18 from 0"
+      :separator_as_name =>
+        "a loop can't be named {group_separator}, which --identify prints between groups"
       :repeated_name(name) => "there is already a loop named {name}"
       :no_steps(name) => "{name} has no steps"
       :not_closed(name, start, end) =>
@@ -68,6 +74,7 @@ fn read_line(edit drafts: List<Draft>, line: Str, line_number: Int) {
   (before, after) = line.cut(':')
   if after is not none {
     draft = read_heading(before, line_number)
+    if draft.name_as_seen == group_separator { fail Problem.separator_as_name }
     if drafts.any(other => other.name_as_seen == draft.name_as_seen) {
       fail Problem.repeated_name(draft.name)
     }

@@ -181,3 +181,14 @@ test "names clash just if they're printed alike" (
     expect read_model(two_loops(first, second)).loops.map(ring => ring.name) == [first, second]
   }
 }
+
+test "invisible characters don't make | another name, and visible ones do" {
+  unseen = each(Unseen.all).symbols
+  expect read_model(two_loops("red", "{unseen}|{unseen}")) fails BadLine {
+    number: 2,
+    problem: :separator_as_name,
+  }
+
+  longer = each("a|b", "||", "|a", "|{unseen}|")
+  expect read_model(two_loops("red", longer)).loops[1].name == longer
+}
