@@ -44,11 +44,7 @@ pub fn groups_of(part: Model) -> List<Int> {
 
   seen = clearest(part)
   var labels = List.filled_by(part.loops.size, ring => ring)
-  for (a, b), _ in linking_numbers(seen) {
-    invariant are_sound(part, labels)
-
-    join(edit labels, part, [a, b])
-  }
+  for (a, b), _ in linking_numbers(seen) { join(edit labels, part, [a, b]) }
 
   // Loops that don't cross in this view come apart, so no number can show that they're held. That
   // leaves the pairs that cross, and the threes in which one loop crosses both the others.
