@@ -27,7 +27,7 @@ test "colorings can hold a pair whose polynomial is 0" {
   expect polynomial_of(clearest(pair)).is_zero() and grouped(pair) == [[0, 1]]
 }
 
-test "the whole part can be held where no two or three of its loops show it" {
+test "colorings can hold a whole part where no two or three of its loops show it" {
   part = closure([-2, -2, 3, 3, 2, 2, 1, -2, -2, -1, -2, -2, -3, -3, 2, 2, 3, 3, 1, 2, 2, -1])
   expect grouped(part.only([0, 1, 2])) == [[0], [1], [2]]
   expect grouped(part.only([each(0, 1), 2, 3])) == [[0], [1, 2]]
@@ -35,10 +35,42 @@ test "the whole part can be held where no two or three of its loops show it" {
   expect grouped(part) == [[0, 1, 2, 3]]
 }
 
-test "three loops are tried together, whichever of them is in the middle" {
-  rings = closure([1, 1, 2, 2, -1, -1, -2, -2, 3, -3])
+test "the polynomial of a whole part of four holds loops that nothing else does" {
+  part = read_model("""
+    a at 2,0,0: z+1 y+4 z+5 x+2 z-5 y-4 z-1 x-2
+    b at 1,1,0: y+1 z+3 y+3 z+1 x+4 z-1 y-3 z-3 x-2 z+4 y-2 z-3 y+1 z-1 x-2
+    c at 2,1,3: x+2 z+2 x-1 y+5 z-2 y-3 x-1 y-2
+    d at 0,1,2: y+2 x+6 y-2 x-6
+    """)
+
+  // Only b and d are held by colorings, or in any set of three.
+  expect held_by_colorings(part) == [[1, 3]]
+  expect grouped(part.only([each(0, 2), 1, 3])) == [[0], [1, 2]]
+  expect grouped(part.only([0, 2, each(1, 3)])) == [[0], [1], [2]]
+  expect grouped(part) == [[0, 1, 2, 3]]
+}
+
+test "colorings hold three loops, whichever of them is in the middle" {
+  model = closure([1, 1, 2, 2, -1, -1, -2, -2, 3, -3])
   order = each([0, 1, 2, 3], [1, 0, 2, 3], [0, 2, 1, 3], [2, 1, 0, 3])
-  expect grouped(rings.only(order)) == [[0, 1, 2], [3]]
+  expect grouped(model.only(order)) == [[0, 1, 2], [3]]
+}
+
+test "the polynomial of three loops is tried even if two don't cross, in any order" {
+  model = read_model("""
+    a at 0,1,2: z+2 x+2 z+1 y+2 z-2 y-3 x+2 y+3 x+3 y-2 x-2 z-1 y+2 z-2 x-1 y-2 z+2 y+3 x-2 y-3 x-2
+    b at 1,0,3: z+2 y+2 z-1 x+5 z-3 x-5 z+2 y-2
+    c at 3,1,0: z+5 y+2 z-5 y-2
+    trefoil at 3,-3,2: x+3 y+3 z+2 x-2 y-2 z-3 x+3 z+3 x-2 z-2 y+2 x-2 y-3
+    """)
+  order = each([0, 1, 2], [0, 2, 1], [1, 0, 2], [1, 2, 0], [2, 0, 1], [2, 1, 0])
+  part = model.only(order + [3])
+
+  // Colorings hold none of them, and just one of the three crosses both the others.
+  crossed = crossed_loops(clearest(part))
+  expect held_by_colorings(part).is_empty()
+  expect crossed[..3].map(others => others.count(other => other < 3)).sorted() == [1, 1, 2]
+  expect grouped(part) == [[0, 1, 2], [3]]
 }
 
 // The loops whose bits are set.
