@@ -1,9 +1,9 @@
 import ./braids { Braid, closure }
 import ./notation { read_model }
 import ./projection { clearest, project }
+import ./samples { loose_trefoil }
 import ./view { views }
 
-const trefoil: Str = embed "../examples/trefoil.txt"
 const distant_borromean_rings = """
   red at 94,-3,0: x+12 y+6 x-12 y-6
   green at 100,-6,-3: y+12 z+6 y-12 z-6
@@ -38,14 +38,14 @@ test "colorings show that a trefoil is knotted, and can't decide a figure eight"
 
 test "each loop is judged by its own colorings" {
   rings = ["red", "green", "blue"].map(name => "{name} is undecided")
-  expect verdicts(read_model("{trefoil}{distant_borromean_rings}"))
+  expect verdicts(read_model("{loose_trefoil}{distant_borromean_rings}"))
     == ["trefoil is knotted"] + rings + ["Some or all of the loops are linked"]
-  expect verdicts(read_model("{distant_borromean_rings}\n{trefoil}"))
+  expect verdicts(read_model("{distant_borromean_rings}\n{loose_trefoil}"))
     == rings + ["trefoil is knotted", "Some or all of the loops are linked"]
 }
 
 test "a link that only colorings show is compared with the product of its loops' counts" {
-  model = read_model("{trefoil}{distant_borromean_rings}")
+  model = read_model("{loose_trefoil}{distant_borromean_rings}")
   expect findings(model, Invariants.of(clearest(model))).last()
     == "Some or all of the loops are linked: if they all came apart, they would have {9 * 3 * 3 * 3} colorings."
 }

@@ -2,6 +2,7 @@ import ./braids { Braid, closure, crumpled }
 import ./chains { brunnian_chain }
 import ./model { Loop }
 import ./notation { read_model }
+import ./samples { fitting_trefoil, pair_of_trefoils }
 
 fn grouped(model: Model) -> List<List<Int>> {
   labels = groups_of(model)
@@ -20,10 +21,7 @@ test "polynomials show links whose linking numbers are 0, beside a loop that's l
 }
 
 test "colorings can hold a pair whose polynomial is 0" {
-  pair = read_model("""
-    a at 10,2,1: x+4 y+1 z+3 y-3 x-3 y+3 x+1 z-1 x+1 z-3 y-2 z+4 y+3 x-3 z-3 y-2
-    b at 11,1,3: y+3 x+5 y-3 x-2 y+1 x-2 z+2 y+3 z-3 y-3 x+3 z+3 y-1 x-3 z-2 x-1
-    """)
+  pair = read_model(pair_of_trefoils)
   expect polynomial_of(clearest(pair)).is_zero() and grouped(pair) == [[0, 1]]
 }
 
@@ -61,7 +59,7 @@ test "the polynomial of three loops is tried even if two don't cross, in any ord
     a at 0,1,2: z+2 x+2 z+1 y+2 z-2 y-3 x+2 y+3 x+3 y-2 x-2 z-1 y+2 z-2 x-1 y-2 z+2 y+3 x-2 y-3 x-2
     b at 1,0,3: z+2 y+2 z-1 x+5 z-3 x-5 z+2 y-2
     c at 3,1,0: z+5 y+2 z-5 y-2
-    trefoil at 3,-3,2: x+3 y+3 z+2 x-2 y-2 z-3 x+3 z+3 x-2 z-2 y+2 x-2 y-3
+    trefoil at 3,-3,2: {fitting_trefoil}
     """)
   order = each([0, 1, 2], [0, 2, 1], [1, 0, 2], [1, 2, 0], [2, 0, 1], [2, 1, 0])
   part = model.only(order + [3])

@@ -7,8 +7,7 @@ import ./invariants { Invariants }
 import ./model { Loop }
 import ./notation { read_model }
 import ./projection { clearest }
-
-const conway = "conway at 20,0,3: y+2 x+1 y+1 z+2 y-2 z-4 y+2 x-1 z+3 y-1 x+4 z-2 x-4 z-2 x+3 y+1 z+2 x-1 z+3 y-2 z-4 y+3 x+1 z+2 y-4 x-3"
+import ./samples { conway, fitting_trefoil, pair_of_trefoils }
 
 fn identified(given: Model, rounds: Size, seed: Int = 1) -> List<Text> {
   lines(given, tighten(given, rounds, seed), rounds, seed)
@@ -42,7 +41,7 @@ test "knots side by side are each identified, and free" {
   model = read_model("""
     cinquefoil at 0,1,1: x+2 y-1 z+2 y+2 z+2 x-1 y-2 z-2 y+2 z-3 y-2 z+2 y+1 x+2 z+2 x-3 z-3
     twist at 10,2,1: x+3 y+1 z+3 y-2 z-2 y-1 x-2 y+3 z-2 y-2 x+1 z+3 y-1 x+2 y+2 x-4 z-2
-    conway at 20,0,3: y+2 x+1 y+1 z+2 y-2 z-4 y+2 x-1 z+3 y-1 x+4 z-2 x-4 z-2 x+3 y+1 z+2 x-1 z+3 y-2 z-4 y+3 x+1 z+2 y-4 x-3
+    {conway}
     """)
 
   expect identified(model, 20).join("\n") == """
@@ -98,8 +97,7 @@ test "pairs with linking number 0 are held by their polynomial or their coloring
   model = read_model("""
     clasp at 0,2,0: x+2 y-1 z+3 y+2 z-3 x+2 z+2 y-1 x-4 z-2
     ring at 1,0,1: y+4 x+2 y-4 x-2
-    a at 10,2,1: x+4 y+1 z+3 y-3 x-3 y+3 x+1 z-1 x+1 z-3 y-2 z+4 y+3 x-3 z-3 y-2
-    b at 11,1,3: y+3 x+5 y-3 x-2 y+1 x-2 z+2 y+3 z-3 y-3 x+3 z+3 y-1 x-3 z-2 x-1
+    {pair_of_trefoils}
     """)
 
   expect identified(model, 20).join("\n") == """
@@ -126,7 +124,7 @@ test "four loops can be held by their colorings alone" {
 }
 
 test "colorings hold a set that's less than its whole part" {
-  trefoil = "trefoil at 3,-2,1: x+3 y+3 z+2 x-2 y-2 z-3 x+3 z+3 x-2 z-2 y+2 x-2 y-3"
+  trefoil = "trefoil at 3,-2,1: {fitting_trefoil}"
   expect identified(read_model("{four_rings}\n{trefoil}"), 0)[4..]
     == ["trefoil: knotted, polynomial 1 -1 1", "undecided: r0 r1 r2 r3 | trefoil"]
 }

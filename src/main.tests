@@ -1,9 +1,8 @@
 // These tests run the real main on a simulated machine.
 import server/scenarios { CommandResult, run_command, start_command, write_file }
 import ./braids { Braid, closure }
+import ./samples { fitting_trefoil, loose_trefoil, rings_with_spare, two_rings }
 
-const trefoil: Str = embed "../examples/trefoil.txt"
-const two_rings: Str = embed "../examples/two-rings.txt"
 const borromean_rings: Str = embed "../examples/borromean-rings.txt"
 const two_rings_report: Str = embed "../test/two-rings.out"
 const stretched_report: Str = embed "../test/two-rings-stretched.out"
@@ -51,9 +50,9 @@ test "--steps prints a model that can be read back in" with scenarios {
 
 test "--rounds and --seed reach the search" with scenarios {
   (rounds, seed) = each((0, 1), (1, 2), (1, 3))
-  tight = search.tighten(notation.read_model(trefoil), rounds, seed)
+  tight = search.tighten(notation.read_model(loose_trefoil), rounds, seed)
   with_tool(() => {
-    expect run_command("--steps --rounds {rounds} --seed {seed}", input: trefoil)
+    expect run_command("--steps --rounds {rounds} --seed {seed}", input: loose_trefoil)
       == CommandResult { stdout: "{notation.write_model(tight)[0]}\n" }
   })
 }
@@ -79,7 +78,11 @@ test "--identify refuses a bad model, and can't go with --steps" with scenarios 
 test "--min-rod stretches the tightened model" with scenarios {
   (options, input, stdout) = each(
     ("--min-rod 100", "x+150 y+120 x-150 y-120", "loop at 0,0,0: x+100 y+100 x-100 y-100\n"),
-    ("--min-rod 2", trefoil, "trefoil at 0,0,3: x+3 z-2 y+4 z+3 y-3 x-2 z-4 x+3 y+2 z+3 x-4 y-3\n"),
+    (
+      "--min-rod 2",
+      loose_trefoil,
+      "trefoil at 0,0,3: x+3 z-2 y+4 z+3 y-3 x-2 z-4 x+3 y+2 z+3 x-4 y-3\n",
+    ),
   )
 
   with_tool(() => {
@@ -88,7 +91,7 @@ test "--min-rod stretches the tightened model" with scenarios {
 }
 
 test "--min-rod moves the planes of all the loops together" with scenarios {
-  input = "{two_rings}spare at 0,20,0: x+9 z+7 x-9 z-7"
+  input = rings_with_spare
   stdout = """
     red at 0,0,1: x+5 y+4 x-5 y-4
     blue at 1,1,0: z+4 y+4 z-4 y-4
@@ -121,7 +124,7 @@ test "the whole report describes the stretched model" with scenarios {
 }
 
 test "a square that's stretched into an oblong is still called unknotted" with scenarios {
-  input = "{two_rings}spare at 0,20,0: x+9 z+7 x-9 z-7"
+  input = rings_with_spare
   with_tool(() => {
     expect run_command("--min-rod 2", input) == CommandResult { stdout: three_rings_report }
     expect run_command("--rounds 20 --seed 3", input).stdout.contains("red is unknotted")
@@ -174,9 +177,6 @@ test "a stretched model may be as long as the one that came in, but no longer" w
     }
   })
 }
-
-// No rod is under 2, but it takes 36 units once it's tightened and stretched.
-const fitting_trefoil = "x+3 y+3 z+2 x-2 y-2 z-3 x+3 z+3 x-2 z-2 y+2 x-2 y-3"
 
 test "a model that fits the kit is printed where it stood, if stretching does worse"
     with scenarios {
@@ -253,8 +253,8 @@ test "a model with a short rod is still refused if stretching makes it longer" w
 test "--min-rod 1 changes nothing" with scenarios {
   mode = each("", "--steps", "--identify")
   with_tool(() => {
-    expect run_command("{mode} --rounds 1 --min-rod 1", input: trefoil)
-      == run_command("{mode} --rounds 1", input: trefoil)
+    expect run_command("{mode} --rounds 1 --min-rod 1", input: loose_trefoil)
+      == run_command("{mode} --rounds 1", input: loose_trefoil)
   })
 }
 
