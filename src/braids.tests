@@ -8,6 +8,9 @@ import ./tangle { Tangle }
 pub type Twist = Int where -3 <= it <= 3 and it != 0
 pub type Braid = List<Twist> where it.size <= 10
 
+// For tests that would be too slow on the longest braids.
+pub type BraidUpTo<twists> = Braid where it.size <= twists
+
 pub const trefoil: Braid = [1, 1, 1]
 pub const figure_eight: Braid = [1, -2, 1, -2]
 pub const hopf_link: Braid = [1, 1]
@@ -54,11 +57,15 @@ fn add_strand(edit stops: List<Point>, braid: [Twist], first_lane: Int) -> Int {
 
 // A closure is nearly flat. Random pushes give it depth, and rods that line up behind each other.
 pub fn crumpled(braid: Braid, seed: u32) -> Model {
-  var tangle = Tangle.of(closure(braid)), rng = random.new(seed)
-  for _ in 0..100 {
+  var tangle = Tangle.of(closure(braid))
+  push_at_random(edit tangle, tries: 100, seed)
+  tangle.to_model()
+}
+
+pub fn push_at_random(edit tangle: Tangle, tries: Size, seed: u32) {
+  var rng = random.new(seed)
+  for _ in 0..tries {
     point = tangle.joints.key_at(rng.below(tangle.joints.size))
     _ = tangle.push(point, Direction.all[rng.below(6)])
   }
-
-  tangle.to_model()
 }

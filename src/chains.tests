@@ -3,6 +3,8 @@ import random
 import ./grid { Point }
 import ./model { Loop, Model }
 
+pub type ChainSize<least, most> = Int where least <= it <= most
+
 // Two loops make the Hopf link, and three the Borromean rings. With more, the polynomial is 0. The
 // seed chooses the order of the loops.
 pub fn brunnian_chain(count: Int, seed: u32) -> Model {

@@ -1,5 +1,5 @@
-import ./braids { Braid, closure, crumpled }
-import ./chains { brunnian_chain }
+import ./braids { Braid, BraidUpTo, closure, crumpled }
+import ./chains { ChainSize, brunnian_chain }
 import ./model { Loop }
 import ./notation { read_model }
 import ./samples { fitting_trefoil, pair_of_trefoils }
@@ -139,12 +139,9 @@ fn beside(chain: Model, braid: Braid) -> Model {
   Model.of(chain.loops + closure(braid).loops.map(lifted))
 }
 
-type ChainSize = Int where 4 <= it <= 5
-type ShortBraid = Braid where it.size <= 6
-
-test "so are those of a chain that only colorings hold, among other loops" (
-  count: ChainSize,
-  braid: ShortBraid,
+test "a chain among other loops has the groups that trying every set gives" (
+  count: ChainSize<4, 5>,
+  braid: BraidUpTo<6>,
   seed: u32,
 ) {
   model = beside(brunnian_chain(count, seed), braid)
@@ -157,7 +154,7 @@ test "every set is tried in a part of eight loops, and not in one of nine" {
   expect grouped(beside(brunnian_chain(8, seed: 1), [])).size == 9
 }
 
-test "colorings hold no loops of a chain that has lost one" (count: ChainSize, seed: u32) {
+test "colorings hold no loops of a chain that has lost one" (count: ChainSize<4, 5>, seed: u32) {
   rest = brunnian_chain(count + 1, seed).only(List.filled_by(count, ring => ring))
   expect grouped(rest).size == count
 }

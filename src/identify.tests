@@ -1,7 +1,7 @@
 import sim
 import tasks
-import ./braids { Braid, closure, crumpled }
-import ./chains { brunnian_chain }
+import ./braids { Braid, BraidUpTo, closure, crumpled }
+import ./chains { ChainSize, brunnian_chain }
 import ./evidence
 import ./invariants { Invariants }
 import ./model { Loop }
@@ -233,20 +233,16 @@ fn check_against_report(given: Model, seed: Int) {
   }
 }
 
-type ShortBraid = Braid where it.size <= 7
-
-test "nothing that the ordinary report concludes is lost" (braid: ShortBraid, seed: u32) {
+test "nothing that the ordinary report concludes is lost" (braid: BraidUpTo<7>, seed: u32) {
   check_against_report(crumpled(braid, seed), seed)
 }
 
-test "nor is Whitehead's link, which the report shows by colorings alone" {
+test "--identify keeps Whitehead's link, which the report shows by colorings alone" {
   check_against_report(closure([1, 1, -2, 1, -2]), seed: 1)
 }
 
-type ChainSize = Int where 3 <= it <= 8
-
-test "nor is a link of up to eight loops that needs every one of them" (
-  count: ChainSize,
+test "--identify keeps a link of up to eight loops that needs every one of them" (
+  count: ChainSize<3, 8>,
   seed: u32,
 ) {
   check_against_report(brunnian_chain(count, seed), seed)

@@ -1,7 +1,7 @@
 // These tests run the real main on a simulated machine.
 import server/scenarios { CommandResult, run_command, start_command, write_file }
-import ./braids { Braid, closure }
-import ./samples { fitting_trefoil, loose_trefoil, rings_with_spare, two_rings }
+import ./braids { Braid, BraidUpTo, closure }
+import ./samples { SmallMinRod, fitting_trefoil, loose_trefoil, rings_with_spare, two_rings }
 
 const borromean_rings: Str = embed "../examples/borromean-rings.txt"
 const two_rings_report: Str = embed "../test/two-rings.out"
@@ -142,9 +142,7 @@ test "a report with --min-rod says to leave it out for --identify" with scenario
   })
 }
 
-type ShortMinRod = Int where 1 <= it <= 3
-
-test "a command that follows the report's advice works" (min_rod: ShortMinRod?, seed: u32)
+test "a command that follows the report's advice works" (min_rod: SmallMinRod<1, 3>?, seed: u32)
     with scenarios {
   var options: List<Text> = ["--rounds 0", "--seed {seed}"]
   if min_rod is some(length) { options.push("--min-rod {length}") }
@@ -210,9 +208,6 @@ test "a loop that became a square is unknotted when the given model is printed" 
   })
 }
 
-type ShortBraid = Braid where it.size <= 5
-type LongerRod = Int where 2 <= it <= 4
-
 // A braid's loops, with no rod under `min_rod`, and a ring that lies across their planes.
 fn fitting_model(braid: Braid, min_rod: MinRod) -> Text {
   loops = notation.write_model(stretch.stretch(closure(braid), min_rod)).join("\n")
@@ -229,8 +224,8 @@ fn called_unknotted(report: Str) -> Set<Text> {
 }
 
 test "--min-rod calls unknotted the loops that are without it, and those that it prints as squares" (
-  braid: ShortBraid,
-  min_rod: LongerRod,
+  braid: BraidUpTo<5>,
+  min_rod: SmallMinRod<2, 4>,
   seed: u32,
 ) with scenarios {
   input = fitting_model(braid, min_rod)

@@ -1,4 +1,6 @@
-// Models that several tests use, as the command reads them.
+// Inputs that several tests use. The models are text, as the command reads them.
+
+pub type SmallMinRod<least, most> = Int where least <= it <= most
 
 pub const loose_trefoil: Str = embed "../examples/trefoil.txt"
 pub const two_rings: Str = embed "../examples/two-rings.txt"

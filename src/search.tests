@@ -1,4 +1,4 @@
-import ./braids { Braid, closure }
+import ./braids { Braid, BraidUpTo, closure }
 import ./invariants { Invariants }
 import ./notation { read_model }
 import ./projection { clearest }
@@ -43,9 +43,7 @@ test "the seed decides the result" {
   expect tighten(knot, 2, seed: 5) != tighten(knot, 2, seed: 6)
 }
 
-type ShortBraid = Braid where it.size <= 5
-
-test "tightening keeps the loops and their invariants" (braid: ShortBraid, seed: Int) {
+test "tightening keeps the loops and their invariants" (braid: BraidUpTo<5>, seed: Int) {
   original = closure(braid)
   tight = tighten(original, 1, seed)
   expect tight.loops.map(ring => ring.name) == original.loops.map(ring => ring.name)

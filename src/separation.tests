@@ -1,4 +1,4 @@
-import ./braids { Braid, closure }
+import ./braids { BraidUpTo, closure }
 import ./invariants { Invariants }
 import ./notation { read_model }
 import ./projection { clearest }
@@ -38,9 +38,7 @@ test "each part is split again, in either model, as if the others weren't there"
   expect parts_of(one, other) == [[0], [1], [2]] and parts_of(other, one) == [[0], [1], [2]]
 }
 
-type ShortBraid = Braid where it.size <= 6
-
-test "linked loops are never parted" (braid: ShortBraid, seed: Int) {
+test "linked loops are never parted" (braid: BraidUpTo<6>, seed: Int) {
   given = closure(braid)
   parts = parts_of(given, tighten(given, 0, seed))
   expect parts.flat_map(rings => rings).sorted() == List.filled_by(given.loops.size, ring => ring)

@@ -4,6 +4,7 @@ import ./grid { Direction, Point }
 import ./invariants { Invariants }
 import ./notation { read_model }
 import ./projection { clearest }
+import ./samples { SmallMinRod }
 import ./vassiliev { finer_invariants }
 
 test "the lowest planes stay, and only short rods grow" {
@@ -71,12 +72,10 @@ fn stretched_by_nudges(model: Model, min_rod: Int) -> Model {
   current
 }
 
-type SmallMinRod = Int where 1 <= it <= 6
-
 test "stretching matches nudging planes a unit at a time" (
   braid: Braid,
   seed: u32,
-  min_rod: SmallMinRod,
+  min_rod: SmallMinRod<1, 6>,
 ) {
   for model in [closure(braid), close_gaps(crumpled(braid, seed))] {
     expect stretch(model, min_rod) == stretched_by_nudges(model, min_rod)

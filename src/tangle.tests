@@ -1,5 +1,4 @@
-import random
-import ./braids { Braid, closure }
+import ./braids { Braid, closure, push_at_random }
 import ./invariants { Invariants }
 import ./notation { read_model }
 import ./projection { clearest }
@@ -28,13 +27,9 @@ test "a ring can't be pushed through the strand that threads it" {
 
 test "any run of pushes keeps the linking numbers and coloring counts" (braid: Braid, seed: u32) {
   original = closure(braid)
-  var tangle = Tangle.of(original), rng = random.new(seed)
+  var tangle = Tangle.of(original)
   expect tangle.joints.size == original.length()
-  for _ in 0..1500 {
-    point = tangle.joints.key_at(rng.below(tangle.joints.size))
-    _ = tangle.push(point, Direction.all[rng.below(6)])
-  }
-
+  push_at_random(edit tangle, tries: 1500, seed)
   bent = tangle.to_model()
   expect bent.length() == tangle.joints.size
   expect Invariants.of(clearest(bent)) == Invariants.of(clearest(original))
