@@ -2,7 +2,7 @@ import ./braids { Braid, BraidUpTo, closure, crumpled }
 import ./chains { ChainSize, brunnian_chain }
 import ./model { Loop }
 import ./notation { read_model }
-import ./samples { fitting_trefoil, pair_of_trefoils }
+import ./samples { four_held_whole, pair_of_trefoils, three_beside_trefoil }
 
 fn grouped(model: Model) -> List<List<Int>> {
   labels = groups_of(model)
@@ -34,12 +34,7 @@ test "colorings can hold a whole part where no two or three of its loops show it
 }
 
 test "the polynomial of a whole part of four holds loops that nothing else does" {
-  part = read_model("""
-    a at 2,0,0: z+1 y+4 z+5 x+2 z-5 y-4 z-1 x-2
-    b at 1,1,0: y+1 z+3 y+3 z+1 x+4 z-1 y-3 z-3 x-2 z+4 y-2 z-3 y+1 z-1 x-2
-    c at 2,1,3: x+2 z+2 x-1 y+5 z-2 y-3 x-1 y-2
-    d at 0,1,2: y+2 x+6 y-2 x-6
-    """)
+  part = read_model(four_held_whole)
 
   // Only b and d are held by colorings, or in any set of three.
   expect held_by_colorings(part) == [[1, 3]]
@@ -55,12 +50,7 @@ test "colorings hold three loops, whichever of them is in the middle" {
 }
 
 test "the polynomial of three loops is tried even if two don't cross, in any order" {
-  model = read_model("""
-    a at 0,1,2: z+2 x+2 z+1 y+2 z-2 y-3 x+2 y+3 x+3 y-2 x-2 z-1 y+2 z-2 x-1 y-2 z+2 y+3 x-2 y-3 x-2
-    b at 1,0,3: z+2 y+2 z-1 x+5 z-3 x-5 z+2 y-2
-    c at 3,1,0: z+5 y+2 z-5 y-2
-    trefoil at 3,-3,2: {fitting_trefoil}
-    """)
+  model = read_model(three_beside_trefoil)
   order = each([0, 1, 2], [0, 2, 1], [1, 0, 2], [1, 2, 0], [2, 0, 1], [2, 1, 0])
   part = model.only(order + [3])
 

@@ -1,13 +1,17 @@
 // These tests run the real main on a simulated machine.
 import server/scenarios { CommandResult, run_command, start_command, write_file }
 import ./braids { Braid, BraidUpTo, closure }
-import ./samples { SmallMinRod, fitting_trefoil, loose_trefoil, rings_with_spare, two_rings }
+import ./samples {
+  SmallMinRod, fitting_trefoil, four_held_whole, loose_trefoil, rings_with_spare,
+  three_beside_trefoil, two_rings,
+}
 
 const borromean_rings: Str = embed "../examples/borromean-rings.txt"
 const two_rings_report: Str = embed "../test/two-rings.out"
 const stretched_report: Str = embed "../test/two-rings-stretched.out"
 const three_rings_report: Str = embed "../test/three-rings-stretched.out"
 const eight_report: Str = embed "../test/eight-stretched.out"
+const trefoil_and_oblong_report: Str = embed "../test/trefoil-and-oblong.out"
 const borromean_report: Str = embed "../test/borromean-rings.out"
 
 fn with_tool(scene: fn()) {
@@ -48,6 +52,24 @@ test "--steps prints a model that can be read back in" with scenarios {
   })
 }
 
+test "--steps prints a model that can't be improved where it stood, in plain form" with scenarios {
+  with_tool(() => {
+    write_file(
+      "rings.txt",
+      """
+        # Already as short as can be.
+        a|b at 5, 5, 5:
+          X+1 x+1 y+2  # half of it
+          x-2 y-2
+
+        blue at 6,6,4: z+2 y+2 z-2 y-2
+        """,
+    )
+    stdout = "a|b at 5,5,5: x+2 y+2 x-2 y-2\nblue at 6,6,4: z+2 y+2 z-2 y-2\n"
+    expect run_command("--steps rings.txt") == CommandResult { stdout }
+  })
+}
+
 test "--rounds and --seed reach the search" with scenarios {
   (rounds, seed) = each((0, 1), (1, 2), (1, 3))
   tight = search.tighten(notation.read_model(loose_trefoil), rounds, seed)
@@ -62,6 +84,39 @@ test "--identify gives a knot's verdict and polynomial" with scenarios {
   with_tool(() => {
     expect run_command("--identify --rounds 1", input: eight)
       == CommandResult { stdout: "eight: knotted, polynomial -1 3 -1\n" }
+  })
+}
+
+fn unknotted_lines(names: Str) -> Text {
+  names.words().map(name => "{name}: unknotted, polynomial 1\n").join("")
+}
+
+test "--identify shows the groups that only a link's polynomial holds" with scenarios {
+  trefoil = "trefoil: knotted, polynomial 1 -1 1\n"
+  with_tool(() => {
+    expect run_command("--identify --rounds 0", input: three_beside_trefoil)
+      == CommandResult { stdout: "{unknotted_lines("a b c")}{trefoil}undecided: a b c | trefoil\n" }
+    expect run_command("--identify --rounds 0", input: four_held_whole)
+      == CommandResult { stdout: "{unknotted_lines("a b c d")}held together: a b c d\n" }
+  })
+}
+
+test "--identify leaves undecided nine loops that only their colorings hold" with scenarios {
+  input = """
+    r1 at -9,0,2: x+18 z-2 x-18 z+2
+    r2 at -8,-1,-2: x+16 z+3 y+2 z-3 x-16 z+3 y-2 z-3
+    r3 at -7,-2,-4: x+14 z+3 y+4 z-3 x-14 z+3 y-4 z-3
+    r4 at -6,-3,-6: x+12 z+3 y+6 z-3 x-12 z+3 y-6 z-3
+    r5 at -5,-4,-8: x+10 z+3 y+8 z-3 x-10 z+3 y-8 z-3
+    r6 at -4,-5,-10: x+8 z+3 y+10 z-3 x-8 z+3 y-10 z-3
+    r7 at -3,-6,-12: x+6 z+3 y+12 z-3 x-6 z+3 y-12 z-3
+    r8 at -2,-7,-14: x+4 z+3 y+14 z-3 x-4 z+3 y-14 z-3
+    r9 at 0,-9,-13: y+18 z-3 y-18 z+3
+    """
+  names = "r1 r2 r3 r4 r5 r6 r7 r8 r9"
+  stdout = "{unknotted_lines(names)}undecided: {names.replace(" ", " | ")}\n"
+  with_tool(() => {
+    expect run_command("--identify --rounds 0", input) == CommandResult { stdout }
   })
 }
 
@@ -197,6 +252,14 @@ test "the report describes the given model when that's the one printed" with sce
   })
 }
 
+test "the whole report on a given model that's printed draws on the tightened one" with scenarios {
+  input = "trefoil at 0,0,1: {fitting_trefoil}\noblong at 0,0,9: x+3 y+2 x-3 y-2\n"
+  with_tool(() => {
+    expect run_command("--min-rod 2 --rounds 20", input)
+      == CommandResult { stdout: trefoil_and_oblong_report }
+  })
+}
+
 test "a loop that became a square is unknotted when the given model is printed" with scenarios {
   oblong = "oblong at 0,0,9: x+3 y+2 x-3 y-2\n"
   input = "{fitting_trefoil}\n{oblong}square at 0,0,12: x+2 y+2 x-2 y-2"
@@ -281,10 +344,28 @@ test "a bad model exits with 1, and a bad command line with 2" with scenarios {
       == CommandResult { exit_code: 1, stderr: "tighten: the input isn't UTF-8 text\n" }
     expect run_command("x")
       == CommandResult { exit_code: 2, stderr: "tighten: \"x\": no such file or folder\n" }
+    expect run_command("missing.txt") == CommandResult {
+      exit_code: 2,
+      stderr: "tighten: \"missing.txt\": no such file or folder\n",
+    }
+
     expect run_command("--nonsense").exit_code == 2
     expect run_command("--rounds -1 oblong").exit_code == 2
     expect run_command("--help").stdout.contains("usage")
     expect run_command("--help").stdout.contains("(200 by default)")
+  })
+}
+
+test "a refusal says where two loops touch, or which loop doesn't close" with scenarios {
+  red = "red: x+2 y+2 x-2 y-2\n"
+  with_tool(() => {
+    expect run_command("", input: "{red}blue at 1,0,-1: z+2 y+1 z-2 y-1\n")
+      == CommandResult { exit_code: 1, stderr: "tighten: red touches blue at 1,0,0\n" }
+    expect run_command("--steps", input: "{red}blue at 0,0,5: x+3 y+2\n  x-3 y-1\n")
+      == CommandResult {
+        exit_code: 1,
+        stderr: "tighten: line 2: blue doesn't close: it starts at 0,0,5 and ends at 0,1,5\n",
+      }
   })
 }
 

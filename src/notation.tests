@@ -192,3 +192,8 @@ test "invisible characters don't make | another name, and visible ones do" {
   longer = each("a|b", "||", "|a", "|{unseen}|")
   expect read_model(two_loops("red", longer)).loops[1].name == longer
 }
+
+test "a name that's made only of invisible characters is accepted" {
+  name = each("\u{ad}", "\u{200b}\u{2060}")
+  expect read_model(two_loops("red", name)).loops[1].name == name
+}

@@ -23,3 +23,19 @@ pub const pair_of_trefoils = """
   a at 10,2,1: x+4 y+1 z+3 y-3 x-3 y+3 x+1 z-1 x+1 z-3 y-2 z+4 y+3 x-3 z-3 y-2
   b at 11,1,3: y+3 x+5 y-3 x-2 y+1 x-2 z+2 y+3 z-3 y-3 x+3 z+3 y-1 x-3 z-2 x-1
   """
+
+// Only the polynomial of a, b and c holds those three, and nothing holds the trefoil.
+pub const three_beside_trefoil: Text = """
+  a at 0,1,2: z+2 x+2 z+1 y+2 z-2 y-3 x+2 y+3 x+3 y-2 x-2 z-1 y+2 z-2 x-1 y-2 z+2 y+3 x-2 y-3 x-2
+  b at 1,0,3: z+2 y+2 z-1 x+5 z-3 x-5 z+2 y-2
+  c at 3,1,0: z+5 y+2 z-5 y-2
+  trefoil at 3,-3,2: {fitting_trefoil}
+  """
+
+// Only the polynomial of all four holds a and c to the others.
+pub const four_held_whole = """
+  a at 2,0,0: z+1 y+4 z+5 x+2 z-5 y-4 z-1 x-2
+  b at 1,1,0: y+1 z+3 y+3 z+1 x+4 z-1 y-3 z-3 x-2 z+4 y-2 z-3 y+1 z-1 x-2
+  c at 2,1,3: x+2 z+2 x-1 y+5 z-2 y-3 x-1 y-2
+  d at 0,1,2: y+2 x+6 y-2 x-6
+  """
