@@ -25,13 +25,14 @@ fn exponent(part: Model, rings: [Int]) -> Size {
   Invariants.of(clearest(part.only(rings))).model_colorings.exponent
 }
 
-// This tries every set, so each further loop makes it take two or three times as long.
-pub fn held_by_colorings(part: Model) -> List<List<Int>> {
+// The sets of two or more loops whose colorings rule out every way of dividing them. This tries
+// every set, so each further loop makes it take two or three times as long.
+pub fn indivisible_sets(part: Model) -> List<List<Int>> {
   claim every rings in result {
     rings.size >= 2 and part.has_each_once(rings) and resist_every_division(part, rings)
   }
 
-  sets = divisions(List.filled_by(part.loops.size, ring => ring)).map(((one, _)) => one)
+  sets = subsets(List.filled_by(part.loops.size, ring => ring))
   prove every rings in sets { part.has_each_once(rings) }
   exponents = Map.of(sets, rings => (rings, exponent(part, rings)))
   prove every rings, found in exponents {
@@ -44,6 +45,9 @@ pub fn held_by_colorings(part: Model) -> List<List<Int>> {
     })
   })
 }
+
+// Each subset is the first side of just one division.
+fn subsets(rings: [Int]) -> List<List<Int>> { divisions(rings).map(((one, _)) => one) }
 
 // Every way to put each loop on one side or the other. The sides keep the loops' order.
 fn divisions(rings: [Int]) -> List<(List<Int>, List<Int>)> {

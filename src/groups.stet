@@ -1,6 +1,6 @@
 // Finds which of a part's loops are held together. Loops are named by their positions in the part.
 import ./alexander { polynomial_of }
-import ./divisions { held_by_colorings }
+import ./divisions { indivisible_sets }
 import ./invariants { Invariants, linking_numbers }
 import ./model { Model }
 import ./projection { Projection, clearest }
@@ -8,20 +8,21 @@ import ./projection { Projection, clearest }
 // In a part of up to this many loops, the colorings of every set of them are counted.
 const max_loops_for_every_set = 8
 
-// Whether the numbers show that these loops can't be pulled apart.
-spec fn are_shown_held(part: Model, rings: [Int]) -> Bool {
+// Whether any of the four tests shows that these loops can't be pulled apart.
+spec fn pass_some_test(part: Model, rings: [Int]) -> Bool {
   rings.size >= 2
     and part.has_each_once(rings)
     and ((rings is [a, b] and linking_numbers(clearest(part)).has((a, b)))
-      or are_held(part.only(rings))
+      or is_pair_linked_by_colorings(clearest(part.only(rings)))
+      or polynomial_of(clearest(part.only(rings))).coefficients.size > 0
       or (part.loops.size <= max_loops_for_every_set
-        and held_by_colorings(part).any(held => held == rings)))
+        and indivisible_sets(part).any(held => held == rings)))
 }
 
 // Whether the numbers allow that the loops on this side might come away from the rest.
 spec fn might_come_away(part: Model, side: SpecSet<Int>) -> Bool {
   every rings: List<Int> {
-    if are_shown_held(part, rings) {
+    if pass_some_test(part, rings) {
       every ring in rings { side.has(ring) == side.has(rings[0]) }
     }
   }
@@ -38,7 +39,8 @@ spec fn are_sound(part: Model, labels: [Int]) -> Bool {
   }
 }
 
-// Returns a label for each loop. Loops with the same label are one group.
+// Returns a label for each loop. Loops with the same label are one group. The cheaper passes come
+// first, since a set that's already one group isn't tested.
 pub fn groups_of(part: Model) -> List<Int> {
   claim are_sound(part, result)
 
@@ -49,44 +51,77 @@ pub fn groups_of(part: Model) -> List<Int> {
   // Loops that don't cross in this view come apart, so no number can show that they're held. That
   // leaves the pairs that cross, and the threes in which one loop crosses both the others.
   crossed = crossed_loops(seen)
+  try_pairs(edit labels, part, crossed)
+  try_threes(edit labels, part, crossed)
+  try_whole_part(edit labels, part)
+  try_every_set(edit labels, part)
+  labels
+}
+
+fn try_pairs(edit labels: List<Int>, part: Model, crossed: [Set<Int>]) {
+  proved require are_sound(part, labels), lists_other_loops(crossed, part.loops.size)
+
+  claim are_sound(part, labels)
+
   for ring, others in crossed {
     for other in others {
-      if ring < other { join_if_held(edit labels, part, [ring, other]) }
+      if ring < other { try_set(edit labels, part, [ring, other]) }
     }
   }
+}
+
+fn try_threes(edit labels: List<Int>, part: Model, crossed: [Set<Int>]) {
+  proved require are_sound(part, labels), lists_other_loops(crossed, part.loops.size)
+
+  claim are_sound(part, labels)
 
   for ring, others in crossed {
     for a in others {
       for b in others {
         // If all three cross each other, they're only tried from the first.
         if a < b and (ring < a or not crossed[a].has(b)) {
-          join_if_held(edit labels, part, [a, ring, b])
+          try_set(edit labels, part, [a, ring, b])
         }
       }
     }
   }
+}
 
+fn try_whole_part(edit labels: List<Int>, part: Model) {
+  proved require are_sound(part, labels)
+
+  claim are_sound(part, labels)
+
+  // A smaller part has already been tried as a pair or a three, if its loops cross at all.
   if part.loops.size > 3 {
-    join_if_held(edit labels, part, List.filled_by(part.loops.size, ring => ring))
+    try_set(edit labels, part, List.filled_by(part.loops.size, ring => ring))
   }
+}
 
-  if part.loops.size <= max_loops_for_every_set and labels.any(label => label != labels[0]) {
-    for rings in held_by_colorings(part) {
-      invariant are_sound(part, labels)
+fn try_every_set(edit labels: List<Int>, part: Model) {
+  proved require are_sound(part, labels)
 
-      join(edit labels, part, rings)
-    }
+  claim are_sound(part, labels)
+
+  // The time grows too fast for a larger part, and a single group has nothing left to join.
+  if part.loops.size > max_loops_for_every_set or labels.all(label => label == labels[0]) { return }
+
+  for rings in indivisible_sets(part) {
+    invariant are_sound(part, labels)
+
+    join(edit labels, part, rings)
   }
+}
 
-  labels
+spec fn lists_other_loops(crossed: [Set<Int>], loop_count: Int) -> Bool {
+  crossed.size == loop_count and every ring, others in crossed {
+    every other in others { other != ring and 0 <= other < loop_count }
+  }
 }
 
 // For each loop, the others that it goes over or under.
 fn crossed_loops(seen: Projection) -> List<Set<Int>> {
-  claim result.size == seen.passes.size
-  claim every ring, others in result {
-    every other in others { other != ring and 0 <= other < result.size }
-  }
+  claim lists_other_loops(result, seen.passes.size)
 
   var crossed = List.filled(seen.passes.size, Set<Int>())
   for crossing in seen.crossings {
@@ -100,39 +135,43 @@ fn crossed_loops(seen: Projection) -> List<Set<Int>> {
   crossed
 }
 
-fn join_if_held(edit labels: List<Int>, part: Model, rings: [Int]) {
+// Joins these loops if their polynomial as a link isn't 0, or they're a pair that colorings link.
+fn try_set(edit labels: List<Int>, part: Model, rings: [Int]) {
   proved require are_sound(part, labels), rings.size >= 2, part.has_each_once(rings)
 
   claim are_sound(part, labels)
 
-  is_one_group = rings.all(ring => labels[ring] == labels[rings[0]])
-  if not is_one_group and are_held(part.only(rings)) { join(edit labels, part, rings) }
+  spec alone = clearest(part.only(rings))
+  claim if is_pair_linked_by_colorings(alone) or polynomial_of(alone).coefficients.size > 0 {
+    every ring in rings { labels[ring] == labels[rings[0]] }
+  }
+
+  if rings.all(ring => labels[ring] == labels[rings[0]]) { return }
+
+  seen = clearest(part.only(rings))
+  if is_pair_linked_by_colorings(seen) or not polynomial_of(seen).is_zero() {
+    join(edit labels, part, rings)
+  }
 }
 
-// Whether colorings or the polynomial show that none of the model's loops come apart from the rest.
-fn are_held(model: Model) -> Bool {
-  claim if model.loops.size == 2
-      and Invariants.of(clearest(model))
-        is Invariants { loop_colorings: [a, b], model_colorings: both, .. }
-      and both.exponent != a.exponent + b.exponent {
-    result
-  } else {
-    result == (polynomial_of(clearest(model)).coefficients.size > 0)
-  }
+// `indivisible_sets` finds these pairs too, but isn't run on a part of over eight loops. Such a
+// part needs this test for a pair whose linking number and polynomial are both 0.
+fn is_pair_linked_by_colorings(seen: Projection) -> Bool {
+  claim result
+    == (seen.passes.size == 2
+      and Invariants.of(seen) is Invariants { loop_colorings: [a, b], model_colorings: both, .. }
+      and both.exponent != a.exponent + b.exponent)
 
-  seen = clearest(model)
-  if model.loops.size == 2 {
-    Invariants { loop_colorings: own, model_colorings: together, .. } = Invariants.of(seen)
-    if together.exponent != own[0].exponent + own[1].exponent { return true }
-  }
-
-  not polynomial_of(seen).is_zero()
+  if seen.passes.size != 2 { return false }
+  Invariants { loop_colorings: own, model_colorings: together, .. } = Invariants.of(seen)
+  together.exponent != own[0].exponent + own[1].exponent
 }
 
 fn join(edit labels: List<Int>, part: Model, rings: [Int]) {
-  proved require are_sound(part, labels), are_shown_held(part, rings)
+  proved require are_sound(part, labels), pass_some_test(part, rings)
 
   claim are_sound(part, labels)
+  claim every ring in rings { labels[ring] == labels[rings[0]] }
 
   joined = rings.map(ring => labels[ring])
   labels = labels.map(label => if joined.has(label) { joined[0] } else { label })

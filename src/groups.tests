@@ -37,7 +37,7 @@ test "the polynomial of a whole part of four holds loops that nothing else does"
   part = read_model(four_held_whole)
 
   // Only b and d are held by colorings, or in any set of three.
-  expect held_by_colorings(part) == [[1, 3]]
+  expect indivisible_sets(part) == [[1, 3]]
   expect grouped(part.only([each(0, 2), 1, 3])) == [[0], [1, 2]]
   expect grouped(part.only([0, 2, each(1, 3)])) == [[0], [1], [2]]
   expect grouped(part) == [[0, 1, 2, 3]]
@@ -56,7 +56,7 @@ test "the polynomial of three loops is tried even if two don't cross, in any ord
 
   // Colorings hold none of them, and just one of the three crosses both the others.
   crossed = crossed_loops(clearest(part))
-  expect held_by_colorings(part).is_empty()
+  expect indivisible_sets(part).is_empty()
   expect crossed[..3].map(others => others.count(other => other < 3)).sorted() == [1, 1, 2]
   expect grouped(part) == [[0, 1, 2], [3]]
 }
@@ -71,7 +71,7 @@ fn view_of(bits: Int, model: Model) -> Projection {
 }
 
 // The sets, as bits, whose colorings aren't the product of their two sides' for any division.
-fn plain_held_by_colorings(model: Model) -> List<Int> {
+fn plain_indivisible_sets(model: Model) -> List<Int> {
   if model.loops.size > 8 { return [] }
 
   sets = List.filled_by(1 << model.loops.size, bits => bits)
@@ -96,7 +96,7 @@ fn is_plainly_linked(seen: Projection) -> Bool {
 fn plain_groups(model: Model) -> List<List<Int>> {
   count = model.loops.size
   var groups = List.filled_by(count, ring => Set.of([ring]))
-  by_colorings = plain_held_by_colorings(model)
+  by_colorings = plain_indivisible_sets(model)
   for bits in 0..(1 << count) {
     rings = rings_in(bits, model)
     if rings.size < 2 { continue }
@@ -142,6 +142,12 @@ test "every set is tried in a part of eight loops, and not in one of nine" {
   expect grouped(brunnian_chain(8, seed: 1)) == [[0, 1, 2, 3, 4, 5, 6, 7]]
   expect grouped(beside(brunnian_chain(7, seed: 1), [])) == [[0, 1, 2, 3, 4, 5, 6], [7]]
   expect grouped(beside(brunnian_chain(8, seed: 1), [])).size == 9
+}
+
+test "colorings hold a pair in a part of nine loops, where not every set is tried" {
+  squares = List.filled_by(7, i => "square{i} at 0,0,{i}: x+1 y+1 x-1 y-1").join("\n")
+  expect grouped(read_model("{pair_of_trefoils}\n{squares}"))
+    == [[0, 1], [2], [3], [4], [5], [6], [7], [8]]
 }
 
 test "colorings hold no loops of a chain that has lost one" (count: ChainSize<4, 5>, seed: u32) {
