@@ -100,19 +100,19 @@ test "the table shows each side's own numbers" {
 }
 
 test "every cell of the table comes from its own loop or pair, and its own side" {
-  before = Invariants {
+  of_given = Invariants {
     linking_numbers: Map.of_pairs([((1, 2), -4), ((0, 1), 1)]),
     loop_colorings: [1, 2, 3].map(exponent => Colorings { exponent }),
     model_colorings: Colorings { exponent: 7 },
   }
 
-  after = Invariants {
+  of_printed = Invariants {
     linking_numbers: Map.of_pairs([((0, 2), 2), ((1, 2), 5)]),
     loop_colorings: [4, 5, 6].map(exponent => Colorings { exponent }),
     model_colorings: Colorings { exponent: 8 },
   }
 
-  expect comparison(closure([2, 2]), before, after).lines() == [
+  expect comparison(closure([2, 2]), of_given, of_printed).lines() == [
     "                                   before  after",
     "colorings of loop1                      3     81",
     "colorings of loop2                      9    243",

@@ -9,12 +9,12 @@ import ./model { Loop, Model, are_all_corners, leg }
 
 // Whether the models have the same loops, whose connectors are in the same order along every axis.
 // They then differ only in the widths of their gaps.
-pub spec fn have_same_layout(before: Model, after: Model) -> Bool {
-  after.loops.size == before.loops.size
-    and (every a, ring in before.loops { after.loops[a].name == ring.name })
-    and every a, ring in before.loops {
-      every b, other in before.loops {
-        keep_order(ring.rods, other.rods, after.loops[a].rods, after.loops[b].rods)
+pub spec fn have_same_layout(model: Model, moved: Model) -> Bool {
+  moved.loops.size == model.loops.size
+    and (every a, ring in model.loops { moved.loops[a].name == ring.name })
+    and every a, ring in model.loops {
+      every b, other in model.loops {
+        keep_order(ring.rods, other.rods, moved.loops[a].rods, moved.loops[b].rods)
       }
     }
 }

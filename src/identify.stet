@@ -9,19 +9,19 @@ import ./separation { parts_of }
 
 type Verdict = unknotted | knotted | undecided
 
-// `tight` has to be the search's result for the given model, with these rounds and this seed.
-pub fn lines(given: Model, tight: Model, rounds: Size, seed: Int) -> List<Text> {
-  require given.loops.size == tight.loops.size
+// `tightened` has to be the search's result for the given model, with these rounds and this seed.
+pub fn lines(given: Model, tightened: Model, rounds: Size, seed: Int) -> List<Text> {
+  require given.loops.size == tightened.loops.size
 
   var found = List.filled_by(given.loops.size, ring => {
-    polynomial = own_polynomial(given, tight, ring)
-    verdict = judge(given, tight, ring, polynomial, rounds, seed)
+    polynomial = own_polynomial(given, tightened, ring)
+    verdict = judge(given, tightened, ring, polynomial, rounds, seed)
     numbers = polynomial.map(each => each.decimal()).join(" ")
     "{given.loops[ring].name}: {verdict.name}, polynomial {numbers}"
   })
 
   if given.loops.size > 1 {
-    for rings in parts_of(given, tight) { found.push(part_line(tight.only(rings))) }
+    for rings in parts_of(given, tightened) { found.push(part_line(tightened.only(rings))) }
   }
 
   found
@@ -37,39 +37,42 @@ fn part_line(part: Model) -> Text {
   "{verdict}: {names.map((_, group) => group.join(" ")).join(" {group_separator} ")}"
 }
 
-fn own_polynomial(given: Model, tight: Model, ring: Size) -> List<Integer> {
-  proved require ring < given.loops.size == tight.loops.size
+fn own_polynomial(given: Model, tightened: Model, ring: Size) -> List<Integer> {
+  proved require ring < given.loops.size == tightened.loops.size
 
   // Tightening doesn't change it.
   claim result == knot_coefficients(given.only([ring]))
-  claim result == knot_coefficients(tight.only([ring]))
+  claim result == knot_coefficients(tightened.only([ring]))
 
-  (before, after) = (knot_coefficients(given.only([ring])), knot_coefficients(tight.only([ring])))
-  if before != after { panic("tightening changed a polynomial") }
-  after
+  polynomial = knot_coefficients(given.only([ring]))
+  if polynomial != knot_coefficients(tightened.only([ring])) {
+    panic("tightening changed a polynomial")
+  }
+
+  polynomial
 }
 
 fn judge(
   given: Model,
-  tight: Model,
+  tightened: Model,
   ring: Size,
   polynomial: [Integer],
   rounds: Size,
   seed: Int,
 ) -> Verdict {
-  proved require ring < given.loops.size == tight.loops.size
+  proved require ring < given.loops.size == tightened.loops.size
 
   claim (result == :knotted) == not (polynomial is [only] and only.value() == 1)
 
   // A loop is called unknotted only when it has been reduced to a simple square.
   claim if result != :knotted {
     (result == :unknotted)
-      == (is_square(tight.loops[ring])
+      == (is_square(tightened.loops[ring])
         or (given.loops.size > 1 and is_square(tighten(given.only([ring]), rounds, seed).loops[0])))
   }
 
   if not (polynomial is [only] and only.to_int() == 1) { return :knotted }
-  if tight.loops[ring].is_simple_square() { return :unknotted }
+  if tightened.loops[ring].is_simple_square() { return :unknotted }
 
   // A model's only loop has already been tightened alone.
   if given.loops.size == 1 { return :undecided }

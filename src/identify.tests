@@ -203,8 +203,8 @@ test "the given loop is tightened alone, with the same rounds and seed" {
 
 test "a square of any size in the tightened model is enough, and an oblong isn't" {
   (steps, verdict) = each(("x+3 y+3 x-3 y-3", "unknotted"), ("x+3 y+2 x-3 y-2", "undecided"))
-  tight = read_model("jammed: {steps}\nsquare at -9,-9,-9: x+1 y+1 x-1 y-1")
-  expect lines(read_model(jammed_beside_square), tight, 0, 1)[0]
+  tightened = read_model("jammed: {steps}\nsquare at -9,-9,-9: x+1 y+1 x-1 y-1")
+  expect lines(read_model(jammed_beside_square), tightened, 0, 1)[0]
     == "jammed: {verdict}, polynomial 1"
 }
 
@@ -213,14 +213,15 @@ fn names_in(group: Str, model: Model) -> Int {
 }
 
 fn check_against_report(given: Model, seed: Int) {
-  tight = tighten(given, 0, seed)
-  found = lines(given, tight, 0, seed)
+  tightened = tighten(given, 0, seed)
+  found = lines(given, tightened, 0, seed)
   groups = found[given.loops.size..].flat_map(line => line.split('|').map(group => "{group} "))
   for ring in given.loops {
     expect groups.count(group => group.contains(" {ring.name} ")) == Int(given.loops.size > 1)
   }
 
-  for line in evidence.conclusions(tight, tight, Invariants.of(clearest(tight)), min_rod: 1) {
+  numbers = Invariants.of(clearest(tightened))
+  for line in evidence.conclusions(tightened, tightened, numbers, min_rod: 1) {
     match line.cut(':').0.words().list() {
       [name, "is", verdict] if verdict != "undecided" =>
         expect found.any(each => each.starts_with("{name}: {verdict},"))

@@ -27,30 +27,29 @@ Options is cli.Cli { file as "FILE" }
 claim before Console.print(_) { Report.new returned _ }
 claim never uses Stdout except [Console.print, cli.read, cli.report]
 
-// They're compared between the model that was read and the search's result for it, once stretched.
-// The given model takes that one's place only if it fits the kit, and is shorter.
-claim before Report.new(given, printed) {
+// The report gets the model that was read and the search's result for it. The printed model is that
+// result, once stretched. The given model takes its place only if it fits the kit, and is shorter.
+claim before Report.new(given, tightened, printed) {
   (any notation.read_model(_) returned model { model == given })
-    and any search.tighten(start, _, _) returned end {
-      start == given and any stretch.stretch(from, min_rod) returned to {
-        keeps_given = has_no_rod_under(given, min_rod)
-          and (given.length(), given.rod_count()) < (to.length(), to.rod_count())
+    and (any search.tighten(start, _, _) returned end { start == given and end == tightened })
+    and any stretch.stretch(from, min_rod) returned stretched {
+      keeps_given = has_no_rod_under(given, min_rod)
+        and (given.length(), given.rod_count()) < (stretched.length(), stretched.rod_count())
 
-        from == end
-          and have_same_layout(end, to)
-          and printed == if keeps_given { given } else { to }
-      }
+      from == tightened
+        and have_same_layout(tightened, stretched)
+        and printed == if keeps_given { given } else { stretched }
     }
 }
 
 // The printed model is no longer than the one that came in, and has no rod under --min-rod.
-claim before Report.new(given, printed) {
+claim before Report.new(given, _, printed) {
   printed.length() <= given.length()
     and any cli.read<Options> returned options { has_no_rod_under(printed, options.min_rod) }
 }
 
 // A model that fits the kit never comes back with more units, or as many in more rods.
-claim before Report.new(given, printed) {
+claim before Report.new(given, _, printed) {
   every cli.read<Options> returned options {
     if has_no_rod_under(given, options.min_rod) {
       (printed.length(), printed.rod_count()) <= (given.length(), given.rod_count())
@@ -58,14 +57,9 @@ claim before Report.new(given, printed) {
   }
 }
 
-// The verdicts take in the search's result, whichever model is printed.
-claim before Report.write(_, tight, _, _) {
-  any search.tighten(_, _, _) returned end { end == tight }
-}
-
-// --identify looks at the search's result itself.
+// With --identify, the numbers that are compared are those of the tightened model itself.
 claim before Report.identification(_, _, _) {
-  any stretch.best_for_kit(_, tight, _) returned printed { printed == tight }
+  any stretch.best_for_kit(_, tightened, _) returned printed { printed == tightened }
 }
 
 // A loop that's tightened alone gets the same rounds and seed as the whole model did.
@@ -75,8 +69,8 @@ fn report_error(exit_code: u8, message: Str) -> u8 {
   io.report(exit_code, "tighten: {system.unquoted_line(message)}")
 }
 
-fn too_long(original: Model, stretched: Model, min_rod: MinRod) -> Text {
-  (was, now) = (original.length().text().with_commas(), stretched.length().text().with_commas())
+fn too_long(given: Model, printed: Model, min_rod: MinRod) -> Text {
+  (was, now) = (given.length().text().with_commas(), printed.length().text().with_commas())
   "--min-rod {min_rod} would take {now} units, which is longer than the model that came in ({was})"
 }
 
@@ -96,20 +90,20 @@ fn main() -> u8 {
   options = cli.read<Options>("tighten") catch e { return cli.report(e) }
   input = read_input(options.file) catch e { return report_error(2, "{e}") }
   text = input.utf8() else return report_error(1, "the input isn't UTF-8 text")
-  original = notation.read_model(text) catch e { return report_error(1, "{e}") }
-  tight = search.tighten(original, options.rounds, options.seed)
-  printed = stretch.best_for_kit(original, tight, options.min_rod)
-  if printed.length() > original.length() {
-    return report_error(1, too_long(original, printed, options.min_rod))
+  given = notation.read_model(text) catch e { return report_error(1, "{e}") }
+  tightened = search.tighten(given, options.rounds, options.seed)
+  printed = stretch.best_for_kit(given, tightened, options.min_rod)
+  if printed.length() > given.length() {
+    return report_error(1, too_long(given, printed, options.min_rod))
   }
 
-  report = Report(original, printed)
+  report = Report(given, tightened, printed)
   if options.steps {
     for line in report.steps() { Console.print(line) }
   } else if options.identify {
     for line in report.identification(options.rounds, options.seed) { Console.print(line) }
   } else {
-    report.write(tight, options.min_rod, line => Console.print(line))
+    report.write(options.min_rod, line => Console.print(line))
   }
 
   0

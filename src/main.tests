@@ -72,10 +72,10 @@ test "--steps prints a model that can't be improved where it stood, in plain for
 
 test "--rounds and --seed reach the search" with scenarios {
   (rounds, seed) = each((0, 1), (1, 2), (1, 3))
-  tight = search.tighten(notation.read_model(loose_trefoil), rounds, seed)
+  tightened = search.tighten(notation.read_model(loose_trefoil), rounds, seed)
   with_tool(() => {
     expect run_command("--steps --rounds {rounds} --seed {seed}", input: loose_trefoil)
-      == CommandResult { stdout: "{notation.write_model(tight)[0]}\n" }
+      == CommandResult { stdout: "{notation.write_model(tightened)[0]}\n" }
   })
 }
 

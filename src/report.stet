@@ -1,4 +1,4 @@
-// The report on a tightened model: the evidence, the building instructions and the diagram.
+// The report on a model: the evidence, the building instructions and the diagram.
 import unicode
 import ./diagram
 import ./evidence
@@ -18,45 +18,56 @@ fn Study.of(take model: Model) -> Study {
   Study { model, seen, invariants }
 }
 
-pub type Report { before: Study, after: Study }
+pub type Report {
+  given: Study,      // The model that came in.
+  tightened: Model,  // The search's result for it, which the verdicts draw on.
+  printed: Study,    // The model to build. Only --min-rod makes it differ from the tightened one.
+}
   // Linking numbers and coloring counts are exactly the same before and after.
-  claim @before.invariants == @after.invariants
+  claim @given.invariants == @printed.invariants
 
-// Works out each model's invariants from scratch, as a check on the moves between them.
-pub fn Report.new(take original: Model, take tightened: Model) -> Report {
-  claim result.before.model == old original and result.after.model == old tightened
+// Works out the given and printed models' invariants from scratch, as a check on the moves between
+// them.
+pub fn Report.new(take given: Model, take tightened: Model, take printed: Model) -> Report {
+  claim result.given.model == old given
+  claim result.tightened == old tightened
+  claim result.printed.model == old printed
 
-  (before, after) = (Study.of(original), Study.of(tightened))
-  if before.invariants != after.invariants { panic("tightening changed an invariant") }
-  Report { before, after }
+  (given_study, printed_study) = (Study.of(given), Study.of(printed))
+  if given_study.invariants != printed_study.invariants { panic("tightening changed an invariant") }
+  Report { given: given_study, tightened, printed: printed_study }
 }
 
-// The tightened model, in the form that the command reads.
-pub fn Report.steps(self) -> List<Text> { notation.write_model(@after.model) }
+// The printed model, in the form that the command reads.
+pub fn Report.steps(self) -> List<Text> { notation.write_model(@printed.model) }
 
 pub fn Report.identification(self, rounds: Size, seed: Int) -> List<Text> {
-  identify.lines(@before.model, @after.model, rounds, seed)
+  claim before identify.lines(given, tightened, _, _) {
+    given == @given.model and tightened == @tightened
+  }
+
+  identify.lines(@given.model, @tightened, rounds, seed)
 }
 
-// `tight` has to be the search's result, which isn't always the model that's printed.
-pub fn Report.write(self, tight: Model, min_rod: MinRod, print: fn(Str)) {
-  Study { model, seen, invariants } = @after
-  print("Before: {@before.summary()}")
-  print("After:  {@after.summary()}")
+pub fn Report.write(self, min_rod: MinRod, print: fn(Str)) {
+  Study { model: printed, seen, invariants } = @printed
+  print("Before: {@given.summary()}")
+  print("After:  {@printed.summary()}")
 
-  comparison = evidence.comparison(model, @before.invariants, invariants)
+  comparison = evidence.comparison(printed, @given.invariants, invariants)
   write_section("Evidence", lines_of(comparison), print)
-  write_section("Conclusions", evidence.conclusions(model, tight, invariants, min_rod), print)
+  conclusions = evidence.conclusions(printed, @tightened, invariants, min_rod)
+  write_section("Conclusions", conclusions, print)
   write_section("Steps", @steps(), print)
-  write_section("Parts", parts(model), print)
-  for ring in model.loops {
+  write_section("Parts", parts(printed), print)
+  for ring in printed.loops {
     write_section("To build {ring.name}, start at {ring.rods[0].from}", instructions(ring), print)
   }
 
   write_section("Diagram", legend(seen), print)
-  diagram.draw(model, seen, line => print(indented(line)))
+  diagram.draw(printed, seen, line => print(indented(line)))
   if not seen.crossings.is_empty() {
-    write_section("Crossings", crossing_table(model, seen), print)
+    write_section("Crossings", crossing_table(printed, seen), print)
   }
 }
 

@@ -6,10 +6,13 @@ import ./projection { project }
 import ./search { tighten }
 import ./view { View, views }
 
+// The report that there is without --min-rod, when the tightened model is the one that's printed.
+fn unstretched(given: Model, tightened: Model) -> Report { Report(given, tightened, tightened) }
+
 test "no report is made on a model whose knot has changed" {
   sim.allow_panics(1)
   expect tasks.isolated(
-    () => Report(closure(braids.trefoil), closure([1])).steps()
+    () => unstretched(closure(braids.trefoil), closure([1])).steps()
   ) fails tasks.StopReport { .. }
 }
 
@@ -21,7 +24,7 @@ test "the parts list counts the rods of every loop, shortest first" {
 
 fn written(report: Report) -> List<Text> {
   var lines = List<Text>()
-  report.write(report.after.model, 1, line => lines.push(line))
+  report.write(1, line => lines.push(line))
   lines
 }
 
@@ -29,7 +32,7 @@ fn written(report: Report) -> List<Text> {
 fn written_in(model: Model, view: View) -> List<Text> {
   seen = project(model, view)
   study = Study { model, seen, invariants: Invariants.of(seen) }
-  written(Report { before: study, after: study })
+  written(Report { given: study, tightened: model, printed: study })
 }
 
 // The words of each line below a title. A missing section has none.
@@ -72,15 +75,22 @@ fn numbered_rod(model: Model, name: Str, number: Str) -> Rod {
 
 test "the summary describes the model that came in, and then the one that's printed" {
   loose = notation.read_model("x+2000 y+1 z+1 x-1000 y-2 z-1 x-1000 y+1")
-  expect written(Report(loose, notation.read_model("x+1 y+1 x-1 y-1")))[..2]
+  expect written(unstretched(loose, notation.read_model("x+1 y+1 x-1 y-1")))[..2]
     == ["Before: 4,006 units, 8 rods, 0 crossings", "After:  4 units, 4 rods, 0 crossings"]
 }
 
 test "the verdicts and the steps are those of the printed model" {
   square = notation.read_model("x+1 y+1 x-1 y-1")
   oblong = notation.read_model("x+2 y+1 x-2 y-1")
-  expect section(written(Report(oblong, square)), "Conclusions")[0][2] == "unknotted:"
-  expect written(Report(square, oblong))[1..] == written(Report(oblong, oblong))[1..]
+  expect section(written(unstretched(oblong, square)), "Conclusions")[0][2] == "unknotted:"
+  expect written(unstretched(square, oblong))[1..] == written(unstretched(oblong, oblong))[1..]
+}
+
+test "--identify looks at the tightened model, whichever is printed" {
+  square = notation.read_model("x+1 y+1 x-1 y-1")
+  oblong = notation.read_model("x+2 y+1 x-2 y-1")
+  expect Report(oblong, square, oblong).identification(0, 1) == ["loop: unknotted, polynomial 1"]
+  expect Report(oblong, oblong, square).identification(0, 1) == ["loop: undecided, polynomial 1"]
 }
 
 test "the legend names the view that's drawn" {
@@ -90,7 +100,7 @@ test "the legend names the view that's drawn" {
 
 test "following the instructions builds the model" (braid: Braid) {
   model = closure(braid)
-  lines = written(Report(model, model))
+  lines = written(unstretched(model, model))
   for ring in model.loops { expect built(lines, ring) == ring.rods }
 }
 
@@ -135,7 +145,7 @@ test "a whole run on stacked rings takes a few KB for each, whichever way they f
     List.filled_by(each(200, 400), i => "ring{i} at {Point(0, 0, 0).moved(direction, i)}: {steps}")
   lines = tasks.isolated(limits: tasks.Limits { memory: 8000 * rings.size }, () => {
     stack = notation.read_model(rings.join("\n"))
-    written(Report(stack, tighten(stack, 0, seed: 1)))
+    written(unstretched(stack, tighten(stack, 0, seed: 1)))
   })
 
   expect lines.count(line => line.contains("is unknotted")) == rings.size

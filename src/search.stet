@@ -15,25 +15,25 @@ const loosening_chance = 0.06
 
 // A knot that's simply pulled tight usually jams, so each round loosens it and pulls it tight
 // again. The same seed always gives the same result.
-pub fn tighten(original: Model, rounds: Size, seed: Int) -> Model {
-  claim result.length() <= original.length()
-  claim result == original
-    or (result.length(), result.rod_count()) < (original.length(), original.rod_count())
+pub fn tighten(given: Model, rounds: Size, seed: Int) -> Model {
+  claim result.length() <= given.length()
+  claim result == given
+    or (result.length(), result.rod_count()) < (given.length(), given.rod_count())
 
   // The search never does worse than just closing the gaps.
-  spec closed = close_gaps(original)
+  spec closed = close_gaps(given)
   claim (result.length(), result.rod_count()) <= (closed.length(), closed.rod_count())
 
   // No strand has passed through another.
-  claim result == original or bends_into(original, result)
+  claim result == given or bends_into(given, result)
 
-  start = close_gaps(original)
-  var best = if is_shorter(start, original) { start } else { original }
+  start = close_gaps(given)
+  var best = if is_shorter(start, given) { start } else { given }
   var search = Search { tangle: Tangle.of(start), rng: random.new(seed), origin: proof_only(start) }
-  prove Bending { start, tangle: search.tangle, end: start }.leads(original, start)
+  prove Bending { start, tangle: search.tangle, end: start }.leads(given, start)
   for round in 0..=rounds {
     // Every round goes on with the same tangle, so one run of moves leads to each candidate.
-    invariant search.origin == start and (best == original or bends_into(original, best))
+    invariant search.origin == start and (best == given or bends_into(given, best))
 
     if round > 0 { search.shake() }
     search.pull_tight()
@@ -41,7 +41,7 @@ pub fn tighten(original: Model, rounds: Size, seed: Int) -> Model {
 
     bent = search.tangle.to_model()
     candidate = close_gaps(bent)
-    prove Bending { start, tangle: search.tangle, end: bent }.leads(original, candidate)
+    prove Bending { start, tangle: search.tangle, end: bent }.leads(given, candidate)
     if is_shorter(candidate, best) { best = candidate }
 
     if best.loops.all(ring => ring.length() == 4) { break }
@@ -52,17 +52,17 @@ pub fn tighten(original: Model, rounds: Size, seed: Int) -> Model {
 
 // Whether the second model comes from the first by just safe moves, and changing the widths of
 // gaps.
-spec fn bends_into(original: Model, tight: Model) -> Bool {
-  any bending: Bending { bending.leads(original, tight) }
+spec fn bends_into(given: Model, tightened: Model) -> Bool {
+  any bending: Bending { bending.leads(given, tightened) }
 }
 
 spec data Bending { start: Model, tangle: Tangle, end: Model }
 
-spec fn Bending.leads(self, original: Model, tight: Model) -> Bool {
-  have_same_layout(original, @start)
+spec fn Bending.leads(self, given: Model, tightened: Model) -> Bool {
+  have_same_layout(given, @start)
     and @tangle.comes_from(@start)
     and @tangle.matches(@end)
-    and have_same_layout(@end, tight)
+    and have_same_layout(@end, tightened)
 }
 
 type Search { tangle: Tangle, rng: random.Rng, origin: ProofOnly<Model> }

@@ -5,8 +5,8 @@ import ./projection { clearest }
 import ./vassiliev { finer_invariants }
 
 fn size_after(braid: Braid, rounds: Size) -> (i128, Int) {
-  tight = tighten(closure(braid), rounds, seed: 1)
-  (tight.length(), tight.rod_count())
+  tightened = tighten(closure(braid), rounds, seed: 1)
+  (tightened.length(), tightened.rod_count())
 }
 
 test "small knots and links reach the fewest known units and rods" {
@@ -44,17 +44,16 @@ test "the seed decides the result" {
 }
 
 test "tightening keeps the loops and their invariants" (braid: BraidUpTo<5>, seed: Int) {
-  original = closure(braid)
-  tight = tighten(original, 1, seed)
-  expect tight.loops.map(ring => ring.name) == original.loops.map(ring => ring.name)
-  expect Invariants.of(clearest(tight)) == Invariants.of(clearest(original))
-  expect tight.loops.map(finer_invariants) == original.loops.map(finer_invariants)
+  given = closure(braid)
+  tightened = tighten(given, 1, seed)
+  expect tightened.loops.map(ring => ring.name) == given.loops.map(ring => ring.name)
+  expect Invariants.of(clearest(tightened)) == Invariants.of(clearest(given))
+  expect tightened.loops.map(finer_invariants) == given.loops.map(finer_invariants)
 }
 
 test "tightening keeps what colorings can't see: handedness, and knots that have just 3" {
-  original = closure(each(braids.trefoil, [-1, -1, -1], braids.figure_eight, [1, 1, 1, 1, 1]))
-  expect finer_invariants(tighten(original, 3, seed: 1).loops[0])
-    == finer_invariants(original.loops[0])
+  given = closure(each(braids.trefoil, [-1, -1, -1], braids.figure_eight, [1, 1, 1, 1, 1]))
+  expect finer_invariants(tighten(given, 3, seed: 1).loops[0]) == finer_invariants(given.loops[0])
 }
 
 test "a tight model at twice its size comes back with no more units or rods than it had" {
@@ -62,6 +61,6 @@ test "a tight model at twice its size comes back with no more units or rods than
     knot at 0,2,2: y+2 x+6 z-2 y+4 z+4 y-8 x-4 y+6 z+2 x+6 z-4 x-4 z-2 y-4 z+6 x-4 z-4
     ring at 10,10,8: y+2 z+2 y-2 z-2
     """)
-  tight = tighten(doubled, each(0, 1), seed: 1)
-  expect (tight.length(), tight.rod_count()) == (40, 21)
+  tightened = tighten(doubled, each(0, 1), seed: 1)
+  expect (tightened.length(), tightened.rod_count()) == (40, 21)
 }

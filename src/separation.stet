@@ -39,8 +39,8 @@ spec fn has_no_cut(model: Model, rings: [Int]) -> Bool {
 }
 
 // This is so of any loops that can't be pulled apart, however they're bent.
-spec fn stay_together(given: Model, tight: Model, rings: [Int]) -> Bool {
-  has_no_cut(given, rings) and has_no_cut(tight, rings)
+spec fn stay_together(given: Model, tightened: Model, rings: [Int]) -> Bool {
+  has_no_cut(given, rings) and has_no_cut(tightened, rings)
 }
 
 spec fn is_within(rings: [Int], others: [Int]) -> Bool {
@@ -48,9 +48,9 @@ spec fn is_within(rings: [Int], others: [Int]) -> Bool {
 }
 
 // Whether the part has all or none of any loops that stay together.
-spec fn breaks_no_link(given: Model, tight: Model, piece: [Int]) -> Bool {
+spec fn breaks_no_link(given: Model, tightened: Model, piece: [Int]) -> Bool {
   every rings: List<Int> {
-    if stay_together(given, tight, rings) and are_loops_of(given, rings) {
+    if stay_together(given, tightened, rings) and are_loops_of(given, rings) {
       is_within(rings, piece) or every ring in rings { not piece.has(ring) }
     }
   }
@@ -61,8 +61,8 @@ spec fn are_loops_of(model: Model, rings: [Int]) -> Bool {
 }
 
 // The models are two shapes of the same loops. Each part is in order, and so are their first loops.
-pub fn parts_of(given: Model, tight: Model) -> List<List<Int>> {
-  require given.loops.size == tight.loops.size > 0
+pub fn parts_of(given: Model, tightened: Model) -> List<List<Int>> {
+  require given.loops.size == tightened.loops.size > 0
 
   // Every loop is in exactly one part.
   claim every ring: Int {
@@ -72,17 +72,17 @@ pub fn parts_of(given: Model, tight: Model) -> List<List<Int>> {
   claim every rings in result { given.has_each_once(rings) }
 
   // Loops that no cut divides are never parted, and no part has a cut left.
-  claim every rings in result { breaks_no_link(given, tight, rings) }
-  claim every rings in result { stay_together(given, tight, rings) }
+  claim every rings in result { breaks_no_link(given, tightened, rings) }
+  claim every rings in result { stay_together(given, tightened, rings) }
 
   whole = List.filled_by(given.loops.size, ring => ring)
   prove every ring in 0..whole.size { whole[ring] == ring and whole.has(ring) }
   var parts: List<List<Int>> = [whole], done = 0
   while done < parts.size {
     invariant done <= parts.size and every rings in parts { given.has_each_once(rings) }
-    invariant every rings in parts { breaks_no_link(given, tight, rings) }
+    invariant every rings in parts { breaks_no_link(given, tightened, rings) }
 
-    if (split(given, parts[done]) else split(tight, parts[done])) is some((removed, left)) {
+    if (split(given, parts[done]) else split(tightened, parts[done])) is some((removed, left)) {
       parts[done] = removed
       parts.push(left)
     } else {

@@ -20,8 +20,8 @@ fn fits(model: Model, min_rod: MinRod) -> Bool {
 }
 
 // Stretching can add more than tightening saved, so a given model that fits may be the better one.
-pub fn best_for_kit(given: Model, tight: Model, min_rod: MinRod) -> Model {
-  stretched = stretch(tight, min_rod)
+pub fn best_for_kit(given: Model, tightened: Model, min_rod: MinRod) -> Model {
+  stretched = stretch(tightened, min_rod)
   if fits(given, min_rod) and is_shorter(given, stretched) { given } else { stretched }
 }
 

@@ -26,11 +26,11 @@ test "a ring can't be pushed through the strand that threads it" {
 }
 
 test "any run of pushes keeps the linking numbers and coloring counts" (braid: Braid, seed: u32) {
-  original = closure(braid)
-  var tangle = Tangle.of(original)
-  expect tangle.joints.size == original.length()
+  given = closure(braid)
+  var tangle = Tangle.of(given)
+  expect tangle.joints.size == given.length()
   push_at_random(edit tangle, tries: 1500, seed)
   bent = tangle.to_model()
   expect bent.length() == tangle.joints.size
-  expect Invariants.of(clearest(bent)) == Invariants.of(clearest(original))
+  expect Invariants.of(clearest(bent)) == Invariants.of(clearest(given))
 }
