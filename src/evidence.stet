@@ -5,14 +5,17 @@ import ./invariants { Colorings, Invariants }
 import ./model { Loop, Model, is_square }
 import ./stretch { MinRod }
 
-table Verdict | wording: Str {
-  unknotted   | "is unknotted: it has been reduced to a simple square."
-  was_square  | "is unknotted: it was a simple square in the tightened model."
-  knotted     | "is knotted: it has more than the 3 colorings of a plain ring."
-  undecided   | "is undecided: it didn't become a square, and its colorings show no knot."
+// The report's verdict on a loop rests only on the shapes that the search has already found, and on
+// the colorings in the report's own table, so that a reader can check it. `judge_by_polynomial` in
+// identify.stet does more work, and decides more loops.
+table ColoringVerdict | wording: Str {
+  unknotted           | "is unknotted: it has been reduced to a simple square."
+  was_square          | "is unknotted: it was a simple square in the tightened model."
+  knotted             | "is knotted: it has more than the 3 colorings of a plain ring."
+  undecided           | "is undecided: it didn't become a square, and its colorings show no knot."
 }
 
-fn judge(printed: Loop, tightened: Loop, colorings: Colorings) -> Verdict {
+fn judge_by_colorings(printed: Loop, tightened: Loop, colorings: Colorings) -> ColoringVerdict {
   // A loop is called unknotted only when it has been reduced to a simple square.
   claim (result == :unknotted) == is_square(printed)
   claim (result == :was_square) == (not is_square(printed) and is_square(tightened))
@@ -24,13 +27,6 @@ fn judge(printed: Loop, tightened: Loop, colorings: Colorings) -> Verdict {
   if colorings.exponent > 1 { :knotted } else { :undecided }
 }
 
-const no_link_shown = "Neither count shows a link, which doesn't prove that the loops come apart."
-
-table stronger_tests(min_rod: MinRod) -> Str {
-  1    => "For stronger tests, use --identify."
-  else => "For stronger tests, use --identify without --min-rod."
-}
-
 // The invariants have to be those of the printed model.
 pub fn conclusions(
   printed: Model,
@@ -40,65 +36,91 @@ pub fn conclusions(
 ) -> List<Text> {
   require printed.loops.size == tightened.loops.size
 
-  // Each loop has a line, whose verdict rests on that loop's own shapes and colorings.
-  claim result.size >= printed.loops.size
+  spec judged = verdicts_on(printed, tightened, found)
+  claim result
+    == loop_lines(printed, judged) + link_lines(printed, found) + advice_lines(judged, min_rod)
+
+  verdicts = verdicts_on(printed, tightened, found)
+  loop_lines(printed, verdicts) + link_lines(printed, found) + advice_lines(verdicts, min_rod)
+}
+
+fn verdicts_on(printed: Model, tightened: Model, found: Invariants) -> List<ColoringVerdict> {
+  proved require printed.loops.size == tightened.loops.size
+
+  // Each loop has a verdict, which rests on that loop's own shapes and colorings.
+  claim result.size == printed.loops.size
   claim every i, ring in printed.loops {
     found.loop_colorings.get(i) is some(own)
-      and result[i] == "{ring.name} {judge(ring, tightened.loops[i], own).wording}"
+      and result[i] == judge_by_colorings(ring, tightened.loops[i], own)
   }
 
-  // Loops are called linked just when their numbers aren't those of loops that lie apart.
-  spec has_only_colorings = printed.loops.size > 1 and found.linking_numbers.is_empty()
-  spec has_undecided = any i, ring in printed.loops {
-    found.loop_colorings.get(i) is some(own) and judge(ring, tightened.loops[i], own) == :undecided
-  }
-
-  claim result.size
-    == printed.loops.size
-      + found.linking_numbers.size
-      + Int(has_only_colorings)
-      + Int(has_undecided)
-  claim every i, pair in found.linking_numbers.keys().sorted() {
-    result[printed.loops.size + i] == linked_pair(printed, pair)
-  }
-
-  claim if has_only_colorings {
-    (result[printed.loops.size] == no_link_shown)
-      == (found.model_colorings.exponent == found.loop_colorings.sum(each => each.exponent))
-  }
-
-  claim if has_undecided { result.last() == stronger_tests(min_rod) }
-
-  verdicts = List.filled_by(
+  List.filled_by(
     printed.loops.size,
-    i => judge(printed.loops[i], tightened.loops[i], found.loop_colorings[i]),
+    i => judge_by_colorings(printed.loops[i], tightened.loops[i], found.loop_colorings[i]),
   )
-  var lines = List<Text>()
-  for i, ring in printed.loops { lines.push("{ring.name} {verdicts[i].wording}") }
+}
 
-  lines.append(found.linking_numbers.keys().sorted().map(pair => linked_pair(printed, pair)))
+fn loop_lines(model: Model, verdicts: [ColoringVerdict]) -> List<Text> {
+  proved require verdicts.size == model.loops.size
 
-  if printed.loops.size > 1 and found.linking_numbers.is_empty() {
-    // Loops that lie apart are colored independently, so their counts multiply.
-    if_apart = Colorings { exponent: found.loop_colorings.sum(each => each.exponent) }
-    reason = "if they all came apart, they would have {count(if_apart)} colorings."
-    lines.push(
-      if found.model_colorings == if_apart {
-        no_link_shown
-      } else if printed.loops.size == 2 {
-        "The loops are linked: {reason}"
-      } else {
-        "Some or all of the loops are linked: {reason}"
+  claim result.size == model.loops.size
+  claim every i, ring in model.loops { result[i] == "{ring.name} {verdicts[i].wording}" }
+
+  List.filled_by(verdicts.size, i => "{model.loops[i].name} {verdicts[i].wording}")
+}
+
+const no_link_shown = "Neither count shows a link, which doesn't prove that the loops come apart."
+
+fn link_lines(model: Model, found: Invariants) -> List<Text> {
+  // Loops are called linked just when their numbers aren't those of loops that lie apart.
+  claim if model.loops.size > 1 and found.linking_numbers.is_empty() {
+    result is [line]
+      and (line == no_link_shown)
+        == (found.model_colorings.exponent == found.loop_colorings.sum(each => each.exponent))
+  } else {
+    result.size == found.linking_numbers.size
+      and every i, pair in found.linking_numbers.keys().sorted() {
+        result[i] == linked_pair(model, pair)
       }
-    )
   }
 
-  if verdicts.has(:undecided) { lines.push(stronger_tests(min_rod)) }
-  lines
+  if model.loops.size > 1 and found.linking_numbers.is_empty() {
+    return [link_by_colorings(found, model.loops.size)]
+  }
+
+  found.linking_numbers.keys().sorted().map(pair => linked_pair(model, pair))
 }
 
 fn linked_pair(model: Model, pair: (Int, Int)) -> Text {
   "{pair_name(model, pair)} are linked: loops that come apart have linking number 0."
+}
+
+fn link_by_colorings(found: Invariants, loop_count: Size) -> Text {
+  // Loops that lie apart are colored independently, so their counts multiply.
+  if_apart = Colorings { exponent: found.loop_colorings.sum(each => each.exponent) }
+  if found.model_colorings == if_apart { return no_link_shown }
+
+  reason = "if they all came apart, they would have {count(if_apart)} colorings."
+  if loop_count == 2 {
+    "The loops are linked: {reason}"
+  } else {
+    "Some or all of the loops are linked: {reason}"
+  }
+}
+
+table stronger_tests(min_rod: MinRod) -> Str {
+  1    => "For stronger tests, use --identify."
+  else => "For stronger tests, use --identify without --min-rod."
+}
+
+fn advice_lines(verdicts: [ColoringVerdict], min_rod: MinRod) -> List<Text> {
+  claim if verdicts.has(:undecided) {
+    result is [line] and line == stronger_tests(min_rod)
+  } else {
+    result.is_empty()
+  }
+
+  if verdicts.has(:undecided) { [stronger_tests(min_rod)] } else { [] }
 }
 
 pub fn comparison(model: Model, of_given: Invariants, of_printed: Invariants) -> Text {

@@ -7,7 +7,7 @@ import ./notation { group_separator }
 import ./search { tighten }
 import ./separation { parts_of }
 
-type Verdict = unknotted | knotted | undecided
+type PolynomialVerdict = unknotted | knotted | undecided
 
 // `tightened` has to be the search's result for the given model, with these rounds and this seed.
 pub fn lines(given: Model, tightened: Model, rounds: Size, seed: Int) -> List<Text> {
@@ -15,7 +15,7 @@ pub fn lines(given: Model, tightened: Model, rounds: Size, seed: Int) -> List<Te
 
   var found = List.filled_by(given.loops.size, ring => {
     polynomial = own_polynomial(given, tightened, ring)
-    verdict = judge(given, tightened, ring, polynomial, rounds, seed)
+    verdict = judge_by_polynomial(given, tightened, ring, polynomial, rounds, seed)
     numbers = polynomial.map(each => each.decimal()).join(" ")
     "{given.loops[ring].name}: {verdict.name}, polynomial {numbers}"
   })
@@ -52,14 +52,17 @@ fn own_polynomial(given: Model, tightened: Model, ring: Size) -> List<Integer> {
   polynomial
 }
 
-fn judge(
+// This decides more loops than the report's `judge_by_colorings`, and takes longer. The polynomial
+// shows every knot that colorings do, and a loop that others hold open may become a square alone.
+// The polynomial is looked at first, so that no time goes on tightening a known knot again.
+fn judge_by_polynomial(
   given: Model,
   tightened: Model,
   ring: Size,
   polynomial: [Integer],
   rounds: Size,
   seed: Int,
-) -> Verdict {
+) -> PolynomialVerdict {
   proved require ring < given.loops.size == tightened.loops.size
 
   claim (result == :knotted) == not (polynomial is [only] and only.value() == 1)
