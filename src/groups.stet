@@ -1,4 +1,4 @@
-// Finds which of a part's loops are held together. Loops are named by their positions in the part.
+// Finds which of a part's loops are held together. Loops are named by their indexes in the part.
 import ./alexander { polynomial_of }
 import ./divisions { indivisible_sets }
 import ./invariants { Invariants, linking_numbers }
@@ -9,21 +9,21 @@ import ./projection { Projection, clearest }
 const max_loops_for_every_set = 8
 
 // Whether any of the four tests shows that these loops can't be pulled apart.
-spec fn pass_some_test(part: Model, rings: [Int]) -> Bool {
-  rings.size >= 2
-    and part.has_each_once(rings)
-    and ((rings is [a, b] and linking_numbers(clearest(part)).has((a, b)))
-      or is_pair_linked_by_colorings(clearest(part.only(rings)))
-      or polynomial_of(clearest(part.only(rings))).coefficients.size > 0
+spec fn pass_some_test(part: Model, indexes: [Int]) -> Bool {
+  indexes.size >= 2
+    and part.has_each_once(indexes)
+    and ((indexes is [a, b] and linking_numbers(clearest(part)).has((a, b)))
+      or is_pair_linked_by_colorings(clearest(part.only(indexes)))
+      or polynomial_of(clearest(part.only(indexes))).coefficients.size > 0
       or (part.loops.size <= max_loops_for_every_set
-        and indivisible_sets(part).any(held => held == rings)))
+        and indivisible_sets(part).any(held => held == indexes)))
 }
 
 // Whether the numbers allow that the loops on this side might come away from the rest.
 spec fn might_come_away(part: Model, side: SpecSet<Int>) -> Bool {
-  every rings: List<Int> {
-    if pass_some_test(part, rings) {
-      every ring in rings { side.has(ring) == side.has(rings[0]) }
+  every indexes: List<Int> {
+    if pass_some_test(part, indexes) {
+      every index in indexes { side.has(index) == side.has(indexes[0]) }
     }
   }
 }
@@ -45,7 +45,7 @@ pub fn groups_of(part: Model) -> List<Int> {
   claim are_sound(part, result)
 
   seen = clearest(part)
-  var labels = List.filled_by(part.loops.size, ring => ring)
+  var labels = List.filled_by(part.loops.size, index => index)
   for (a, b), _ in linking_numbers(seen) { join(edit labels, part, [a, b]) }
 
   // Loops that don't cross in this view come apart, so no number can show that they're held. That
@@ -63,9 +63,9 @@ fn try_pairs(edit labels: List<Int>, part: Model, crossed: [Set<Int>]) {
 
   claim are_sound(part, labels)
 
-  for ring, others in crossed {
+  for index, others in crossed {
     for other in others {
-      if ring < other { try_set(edit labels, part, [ring, other]) }
+      if index < other { try_set(edit labels, part, [index, other]) }
     }
   }
 }
@@ -75,12 +75,12 @@ fn try_threes(edit labels: List<Int>, part: Model, crossed: [Set<Int>]) {
 
   claim are_sound(part, labels)
 
-  for ring, others in crossed {
+  for index, others in crossed {
     for a in others {
       for b in others {
         // If all three cross each other, they're only tried from the first.
-        if a < b and (ring < a or not crossed[a].has(b)) {
-          try_set(edit labels, part, [a, ring, b])
+        if a < b and (index < a or not crossed[a].has(b)) {
+          try_set(edit labels, part, [a, index, b])
         }
       }
     }
@@ -94,7 +94,7 @@ fn try_whole_part(edit labels: List<Int>, part: Model) {
 
   // A smaller part has already been tried as a pair or a three, if its loops cross at all.
   if part.loops.size > 3 {
-    try_set(edit labels, part, List.filled_by(part.loops.size, ring => ring))
+    try_set(edit labels, part, List.filled_by(part.loops.size, index => index))
   }
 }
 
@@ -106,16 +106,16 @@ fn try_every_set(edit labels: List<Int>, part: Model) {
   // The time grows too fast for a larger part, and a single group has nothing left to join.
   if part.loops.size > max_loops_for_every_set or labels.all(label => label == labels[0]) { return }
 
-  for rings in indivisible_sets(part) {
+  for indexes in indivisible_sets(part) {
     invariant are_sound(part, labels)
 
-    join(edit labels, part, rings)
+    join(edit labels, part, indexes)
   }
 }
 
 spec fn lists_other_loops(crossed: [Set<Int>], loop_count: Int) -> Bool {
-  crossed.size == loop_count and every ring, others in crossed {
-    every other in others { other != ring and 0 <= other < loop_count }
+  crossed.size == loop_count and every index, others in crossed {
+    every other in others { other != index and 0 <= other < loop_count }
   }
 }
 
@@ -136,21 +136,21 @@ fn crossed_loops(seen: Projection) -> List<Set<Int>> {
 }
 
 // Joins these loops if their polynomial as a link isn't 0, or they're a pair that colorings link.
-fn try_set(edit labels: List<Int>, part: Model, rings: [Int]) {
-  proved require are_sound(part, labels), rings.size >= 2, part.has_each_once(rings)
+fn try_set(edit labels: List<Int>, part: Model, indexes: [Int]) {
+  proved require are_sound(part, labels), indexes.size >= 2, part.has_each_once(indexes)
 
   claim are_sound(part, labels)
 
-  spec alone = clearest(part.only(rings))
+  spec alone = clearest(part.only(indexes))
   claim if is_pair_linked_by_colorings(alone) or polynomial_of(alone).coefficients.size > 0 {
-    every ring in rings { labels[ring] == labels[rings[0]] }
+    every index in indexes { labels[index] == labels[indexes[0]] }
   }
 
-  if rings.all(ring => labels[ring] == labels[rings[0]]) { return }
+  if indexes.all(index => labels[index] == labels[indexes[0]]) { return }
 
-  seen = clearest(part.only(rings))
+  seen = clearest(part.only(indexes))
   if is_pair_linked_by_colorings(seen) or not polynomial_of(seen).is_zero() {
-    join(edit labels, part, rings)
+    join(edit labels, part, indexes)
   }
 }
 
@@ -167,12 +167,12 @@ fn is_pair_linked_by_colorings(seen: Projection) -> Bool {
   together.exponent != own[0].exponent + own[1].exponent
 }
 
-fn join(edit labels: List<Int>, part: Model, rings: [Int]) {
-  proved require are_sound(part, labels), pass_some_test(part, rings)
+fn join(edit labels: List<Int>, part: Model, indexes: [Int]) {
+  proved require are_sound(part, labels), pass_some_test(part, indexes)
 
   claim are_sound(part, labels)
-  claim every ring in rings { labels[ring] == labels[rings[0]] }
+  claim every index in indexes { labels[index] == labels[indexes[0]] }
 
-  joined = rings.map(ring => labels[ring])
+  joined = indexes.map(index => labels[index])
   labels = labels.map(label => if joined.has(label) { joined[0] } else { label })
 }

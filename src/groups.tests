@@ -6,7 +6,7 @@ import ./samples { four_held_whole, pair_of_trefoils, three_beside_trefoil }
 
 fn grouped(model: Model) -> List<List<Int>> {
   labels = groups_of(model)
-  List.filled_by(labels.size, ring => ring).group_by(ring => labels[ring]).values()
+  List.filled_by(labels.size, index => index).group_by(index => labels[index]).values()
 }
 
 test "links that share a loop are one group, and others aren't" {
@@ -62,12 +62,12 @@ test "the polynomial of three loops is tried even if two don't cross, in any ord
 }
 
 // The loops whose bits are set.
-fn rings_in(bits: Int, model: Model) -> List<Int> {
-  List.filled_by(model.loops.size, ring => ring).filter(ring => ((bits >> ring) & 1) == 1)
+fn indexes_in(bits: Int, model: Model) -> List<Int> {
+  List.filled_by(model.loops.size, index => index).filter(index => ((bits >> index) & 1) == 1)
 }
 
 fn view_of(bits: Int, model: Model) -> Projection {
-  clearest(Model.of(rings_in(bits, model).map(ring => model.loops[ring])))
+  clearest(Model.of(indexes_in(bits, model).map(index => model.loops[index])))
 }
 
 // The sets, as bits, whose colorings aren't the product of their two sides' for any division.
@@ -95,16 +95,16 @@ fn is_plainly_linked(seen: Projection) -> Bool {
 // Tries every set that the rules name, and joins groups until none share a loop.
 fn plain_groups(model: Model) -> List<List<Int>> {
   count = model.loops.size
-  var groups = List.filled_by(count, ring => Set.of([ring]))
+  var groups = List.filled_by(count, index => Set.of([index]))
   by_colorings = plain_indivisible_sets(model)
   for bits in 0..(1 << count) {
-    rings = rings_in(bits, model)
-    if rings.size < 2 { continue }
+    indexes = indexes_in(bits, model)
+    if indexes.size < 2 { continue }
 
-    is_tried = rings.size <= 3 or rings.size == count
+    is_tried = indexes.size <= 3 or indexes.size == count
     if by_colorings.has(bits) or (is_tried and is_plainly_linked(view_of(bits, model))) {
-      met = groups.filter(group => group.has_any(Set.of(rings))).flat_map(group => group.keys())
-      groups.retain(group => not group.has_any(Set.of(rings)))
+      met = groups.filter(group => group.has_any(Set.of(indexes))).flat_map(group => group.keys())
+      groups.retain(group => not group.has_any(Set.of(indexes)))
       groups.push(Set.of(met))
     }
   }
@@ -151,7 +151,7 @@ test "colorings hold a pair in a part of nine loops, where not every set is trie
 }
 
 test "colorings hold no loops of a chain that has lost one" (count: ChainSize<4, 5>, seed: u32) {
-  rest = brunnian_chain(count + 1, seed).only(List.filled_by(count, ring => ring))
+  rest = brunnian_chain(count + 1, seed).only(List.filled_by(count, index => index))
   expect grouped(rest).size == count
 }
 

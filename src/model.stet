@@ -198,21 +198,21 @@ fn mutual_contact(rods: [Rod], others: [Rod]) -> Point? {
   none
 }
 
-// Whether these are positions of loops, and none is repeated.
-pub spec fn Model.has_each_once(self, rings: [Int]) -> Bool {
-  every i, ring in rings {
-    0 <= ring < @loops.size and every j in 0..i { rings[j] != ring }
+// Whether these are indexes of loops, and none is repeated.
+pub spec fn Model.has_each_once(self, indexes: [Int]) -> Bool {
+  every i, index in indexes {
+    0 <= index < @loops.size and every j in 0..i { indexes[j] != index }
   }
 }
 
-// The loops at these positions, with the others taken away.
-pub fn Model.only(self, rings: [Int]) -> Model {
-  proved require @has_each_once(rings)
+// The loops at these indexes, with the others taken away.
+pub fn Model.only(self, indexes: [Int]) -> Model {
+  proved require @has_each_once(indexes)
 
-  claim result.loops.size == rings.size
-  claim every i, ring in rings { result.loops[i] == @loops[ring] }
+  claim result.loops.size == indexes.size
+  claim every i, index in indexes { result.loops[i] == @loops[index] }
 
-  Model { loops: rings.map(ring => @loops[ring]) }
+  Model { loops: indexes.map(index => @loops[index]) }
 }
 
 pub fn Model.length(self) -> i128 { @loops.sum(ring => ring.length()) }

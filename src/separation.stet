@@ -1,32 +1,32 @@
-// Splits a model's loops into parts that plainly come apart. Loops are named by their positions.
+// Splits a model's loops into parts that plainly come apart. Loops are named by their indexes.
 import ./grid { Axis }
 import ./model { Loop, Model, is_square, span }
 
 // A way to take some loops away from the rest.
 type Cut =
-  | unit_square(ring: Int)        // No strand can pass through it, so it slips out.
+  | unit_square(index: Int)       // No strand can pass through it, so it slips out.
   | wall(axis: Axis, plane: Int)  // It stands between this plane of the grid and the next.
 
 // Whether the cut takes some of these loops and leaves some, and no strand is in its way.
-spec fn Cut.splits(self, model: Model, rings: [Int]) -> Bool {
-  (any ring in rings { @removes(model, ring) })
-    and (any ring in rings { @leaves(model, ring) })
-    and every ring in rings { @removes(model, ring) or @leaves(model, ring) }
+spec fn Cut.splits(self, model: Model, indexes: [Int]) -> Bool {
+  (any index in indexes { @removes(model, index) })
+    and (any index in indexes { @leaves(model, index) })
+    and every index in indexes { @removes(model, index) or @leaves(model, index) }
 }
 
-spec fn Cut.removes(self, model: Model, ring: Int) -> Bool {
-  each = model.loops.get(ring) else return false
+spec fn Cut.removes(self, model: Model, index: Int) -> Bool {
+  ring = model.loops.get(index) else return false
   match self {
-    :unit_square(square) => ring == square and is_unit_square(each)
-    :wall(axis, plane) => every rod in each.rods { rod.high(axis) <= plane }
+    :unit_square(square) => index == square and is_unit_square(ring)
+    :wall(axis, plane) => every rod in ring.rods { rod.high(axis) <= plane }
   }
 }
 
-spec fn Cut.leaves(self, model: Model, ring: Int) -> Bool {
-  each = model.loops.get(ring) else return false
+spec fn Cut.leaves(self, model: Model, index: Int) -> Bool {
+  ring = model.loops.get(index) else return false
   match self {
-    :unit_square(square) => ring != square
-    :wall(axis, plane) => every rod in each.rods { rod.low(axis) > plane }
+    :unit_square(square) => index != square
+    :wall(axis, plane) => every rod in ring.rods { rod.low(axis) > plane }
   }
 }
 
@@ -34,30 +34,30 @@ spec fn is_unit_square(ring: Loop) -> Bool {
   is_square(ring) and every rod in ring.rods { span(rod) == 1 }
 }
 
-spec fn has_no_cut(model: Model, rings: [Int]) -> Bool {
-  every cut: Cut { not cut.splits(model, rings) }
+spec fn has_no_cut(model: Model, indexes: [Int]) -> Bool {
+  every cut: Cut { not cut.splits(model, indexes) }
 }
 
 // This is so of any loops that can't be pulled apart, however they're bent.
-spec fn stay_together(given: Model, tightened: Model, rings: [Int]) -> Bool {
-  has_no_cut(given, rings) and has_no_cut(tightened, rings)
+spec fn stay_together(given: Model, tightened: Model, indexes: [Int]) -> Bool {
+  has_no_cut(given, indexes) and has_no_cut(tightened, indexes)
 }
 
-spec fn is_within(rings: [Int], others: [Int]) -> Bool {
-  every ring in rings { others.has(ring) }
+spec fn is_within(indexes: [Int], others: [Int]) -> Bool {
+  every index in indexes { others.has(index) }
 }
 
 // Whether the part has all or none of any loops that stay together.
 spec fn breaks_no_link(given: Model, tightened: Model, piece: [Int]) -> Bool {
-  every rings: List<Int> {
-    if stay_together(given, tightened, rings) and are_loops_of(given, rings) {
-      is_within(rings, piece) or every ring in rings { not piece.has(ring) }
+  every indexes: List<Int> {
+    if stay_together(given, tightened, indexes) and are_loops_of(given, indexes) {
+      is_within(indexes, piece) or every index in indexes { not piece.has(index) }
     }
   }
 }
 
-spec fn are_loops_of(model: Model, rings: [Int]) -> Bool {
-  every ring in rings { 0 <= ring < model.loops.size }
+spec fn are_loops_of(model: Model, indexes: [Int]) -> Bool {
+  every index in indexes { 0 <= index < model.loops.size }
 }
 
 // The models are two shapes of the same loops. Each part is in order, and so are their first loops.
@@ -65,22 +65,22 @@ pub fn parts_of(given: Model, tightened: Model) -> List<List<Int>> {
   require given.loops.size == tightened.loops.size > 0
 
   // Every loop is in exactly one part.
-  claim every ring: Int {
-    result.count(rings => rings.has(ring)) == Int(0 <= ring < given.loops.size)
+  claim every index: Int {
+    result.count(indexes => indexes.has(index)) == Int(0 <= index < given.loops.size)
   }
 
-  claim every rings in result { given.has_each_once(rings) }
+  claim every indexes in result { given.has_each_once(indexes) }
 
   // Loops that no cut divides are never parted, and no part has a cut left.
-  claim every rings in result { breaks_no_link(given, tightened, rings) }
-  claim every rings in result { stay_together(given, tightened, rings) }
+  claim every indexes in result { breaks_no_link(given, tightened, indexes) }
+  claim every indexes in result { stay_together(given, tightened, indexes) }
 
-  whole = List.filled_by(given.loops.size, ring => ring)
-  prove every ring in 0..whole.size { whole[ring] == ring and whole.has(ring) }
+  whole = List.filled_by(given.loops.size, index => index)
+  prove every index in 0..whole.size { whole[index] == index and whole.has(index) }
   var parts: List<List<Int>> = [whole], done = 0
   while done < parts.size {
-    invariant done <= parts.size and every rings in parts { given.has_each_once(rings) }
-    invariant every rings in parts { breaks_no_link(given, tightened, rings) }
+    invariant done <= parts.size and every indexes in parts { given.has_each_once(indexes) }
+    invariant every indexes in parts { breaks_no_link(given, tightened, indexes) }
 
     if (split(given, parts[done]) else split(tightened, parts[done])) is some((removed, left)) {
       parts[done] = removed
@@ -90,68 +90,73 @@ pub fn parts_of(given: Model, tightened: Model) -> List<List<Int>> {
     }
   }
 
-  parts.sort_by(rings => rings[0])
+  parts.sort_by(indexes => indexes[0])
   parts
 }
 
-fn split(model: Model, rings: [Int]) -> (List<Int>, List<Int>)? {
-  proved require are_loops_of(model, rings)
+fn split(model: Model, indexes: [Int]) -> (List<Int>, List<Int>)? {
+  proved require are_loops_of(model, indexes)
 
-  claim (result is none) == has_no_cut(model, rings)
-  claim if model.has_each_once(rings) and result is some((removed, left)) {
+  claim (result is none) == has_no_cut(model, indexes)
+  claim if model.has_each_once(indexes) and result is some((removed, left)) {
     model.has_each_once(removed) and model.has_each_once(left)
   }
 
   claim if result is some((removed, left)) {
-    every ring: Int {
-      Int(removed.has(ring)) + Int(left.has(ring)) == Int(rings.has(ring))
+    every index: Int {
+      Int(removed.has(index)) + Int(left.has(index)) == Int(indexes.has(index))
     }
   }
 
   claim if result is some((removed, left)) {
     every others: List<Int> {
-      if is_within(others, rings) and has_no_cut(model, others) {
+      if is_within(others, indexes) and has_no_cut(model, others) {
         is_within(others, removed) or is_within(others, left)
       }
     }
   }
 
-  cut = try find_cut(model, rings)
-  (rings.filter(ring => cut.takes(model, ring)), rings.filter(ring => not cut.takes(model, ring)))
+  cut = try find_cut(model, indexes)
+  (
+    indexes.filter(index => cut.takes(model, index)),
+    indexes.filter(index => not cut.takes(model, index)),
+  )
 }
 
-fn Cut.takes(self, model: Model, ring: Int) -> Bool {
+fn Cut.takes(self, model: Model, index: Int) -> Bool {
   match self {
-    :unit_square(square) => ring == square
-    :wall(axis, plane) => extent(model.loops[ring], axis).high <= plane
+    :unit_square(square) => index == square
+    :wall(axis, plane) => extent(model.loops[index], axis).high <= plane
   }
 }
 
-fn find_cut(model: Model, rings: [Int]) -> Cut? {
-  proved require are_loops_of(model, rings)
+fn find_cut(model: Model, indexes: [Int]) -> Cut? {
+  proved require are_loops_of(model, indexes)
 
-  claim if result is some(cut) { cut.splits(model, rings) } else { has_no_cut(model, rings) }
+  claim if result is some(cut) { cut.splits(model, indexes) } else { has_no_cut(model, indexes) }
 
-  if rings.all(ring => ring == rings[0]) { return none }
-  for ring in rings {
-    each = model.loops[ring]
-    if each.is_simple_square() and each.rods[0].length() == 1 { return Cut.unit_square(ring) }
+  if indexes.all(index => index == indexes[0]) { return none }
+  for index in indexes {
+    ring = model.loops[index]
+    if ring.is_simple_square() and ring.rods[0].length() == 1 { return Cut.unit_square(index) }
   }
 
-  find_wall(model, rings, :x) else find_wall(model, rings, :y) else find_wall(model, rings, :z)
+  find_wall(model, indexes, :x)
+    else find_wall(model, indexes, :y)
+    else find_wall(model, indexes, :z)
 }
 
-fn find_wall(model: Model, rings: [Int], axis: Axis) -> Cut? {
-  proved require are_loops_of(model, rings)
+fn find_wall(model: Model, indexes: [Int], axis: Axis) -> Cut? {
+  proved require are_loops_of(model, indexes)
 
-  claim if result is some(cut) { cut.splits(model, rings) }
+  claim if result is some(cut) { cut.splits(model, indexes) }
   claim if result is none {
-    every plane: Int { not Cut.wall(axis, plane).splits(model, rings) }
+    every plane: Int { not Cut.wall(axis, plane).splits(model, indexes) }
   }
 
-  extents = rings.map(ring => extent(model.loops[ring], axis))
+  extents = indexes.map(index => extent(model.loops[index], axis))
   prove every plane: Int {
-    is_gap(extents, plane) == Cut.wall(axis, plane).splits(model, rings)
+    is_gap(extents, plane) == Cut.wall(axis, plane).splits(model, indexes)
   }
 
   Cut.wall(axis, try find_gap(extents))

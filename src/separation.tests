@@ -41,9 +41,10 @@ test "each part is split again, in either model, as if the others weren't there"
 test "linked loops are never parted" (braid: BraidUpTo<6>, seed: Int) {
   given = closure(braid)
   parts = parts_of(given, tighten(given, 0, seed))
-  expect parts.flat_map(rings => rings).sorted() == List.filled_by(given.loops.size, ring => ring)
-  expect parts.is_sorted() and parts.all(rings => rings.is_sorted())
+  expect parts.flat_map(indexes => indexes).sorted()
+    == List.filled_by(given.loops.size, index => index)
+  expect parts.is_sorted() and parts.all(indexes => indexes.is_sorted())
   for (a, b), _ in Invariants.of(clearest(given)).linking_numbers {
-    expect parts.any(rings => rings.has(a) and rings.has(b))
+    expect parts.any(indexes => indexes.has(a) and indexes.has(b))
   }
 }
