@@ -29,7 +29,7 @@ pub fn polynomial_of(seen: Projection) -> Polynomial {
   // Each crossing has a row, and each arc between two underpasses has a column. The row says that
   // the arc on the upper strand's left is t times the one on its right, plus 1 - t times its own.
   var terms = List<Term>(), first_arc = 0
-  for ring, trip in seen.passes {
+  for ring_index, trip in seen.passes {
     var arc = first_arc
     for pass in trip {
       row = pass.crossing
@@ -38,12 +38,12 @@ pub fn polynomial_of(seen: Projection) -> Polynomial {
       } else {
         comes_from_right = seen.crossings[row].sign > 0
         terms.push(Term { row, column: arc, value: lower_term(comes_from_right) })
-        arc = first_arc + (arc - first_arc + 1) % arc_counts[ring]
+        arc = first_arc + (arc - first_arc + 1) % arc_counts[ring_index]
         terms.push(Term { row, column: arc, value: lower_term(not comes_from_right) })
       }
     }
 
-    first_arc += arc_counts[ring]
+    first_arc += arc_counts[ring_index]
   }
 
   // Any one row and any one column follow from the others.

@@ -100,7 +100,7 @@ fn check_picture(model: Model, seen: Projection, slope: Int = 2) {
   expect picture.sum(row => row.count(cell => cell == '*')) == model.loops.size
   expect crossings_in(picture) == List.filled_by(seen.crossings.size, index => {
     over = seen.crossings[index].over
-    (index + 1, model.loops[over.ring].rods[over.rod].axis() == seen.view.up.axis)
+    (index + 1, model.loops[over.ring_index].rods[over.rod].axis() == seen.view.up.axis)
   })
 
   starts = starts_in(lines)

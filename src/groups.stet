@@ -125,7 +125,7 @@ fn crossed_loops(seen: Projection) -> List<Set<Int>> {
 
   var crossed = List.filled(seen.passes.size, Set<Int>())
   for crossing in seen.crossings {
-    (a, b) = (crossing.over.ring, crossing.under.ring)
+    (a, b) = (crossing.over.ring_index, crossing.under.ring_index)
     if a != b {
       crossed[a].add(b)
       crossed[b].add(a)

@@ -19,8 +19,8 @@ pub spec fn Invariants.are_those_of(self, seen: Projection) -> Bool {
   are_linking_numbers(@linking_numbers, seen.crossings)
     and 3.power(@model_colorings.exponent) == coloring_count(seen.passes)
     and @loop_colorings.size == seen.passes.size
-    and every ring, own in @loop_colorings {
-      3.power(own.exponent) == coloring_count([trip_alone(seen, ring)])
+    and every ring_index, own in @loop_colorings {
+      3.power(own.exponent) == coloring_count([trip_alone(seen, ring_index)])
     }
 }
 
@@ -37,18 +37,18 @@ spec fn are_linking_numbers(numbers: Map<(Int, Int), Int>, crossings: [Crossing]
 
 spec fn sum_of_signs(crossings: [Crossing], pair: (Int, Int)) -> Int {
   crossings.sum(each => {
-    (over, under) = (each.over.ring, each.under.ring)
+    (over, under) = (each.over.ring_index, each.under.ring_index)
     if pair == (over, under) or pair == (under, over) { each.sign } else { 0 }
   })
 }
 
 // What's left of a loop's trip when the other loops are taken away.
-spec fn trip_alone(seen: Projection, ring: Int) -> List<Pass> {
-  trip = seen.passes.get(ring) else return []
+spec fn trip_alone(seen: Projection, ring_index: Int) -> List<Pass> {
+  trip = seen.passes.get(ring_index) else return []
   trip.filter(
     pass => seen.crossings.get(pass.crossing) is some(each)
-      and each.over.ring == ring
-      and each.under.ring == ring
+      and each.over.ring_index == ring_index
+      and each.under.ring_index == ring_index
   )
 }
 
@@ -58,7 +58,7 @@ spec fn coloring_count(trips: [List<Pass>]) -> Int {
 }
 
 // A place on a loop, just before the pass with that index.
-spec data Place { ring: Int, index: Int }
+spec data Place { ring_index: Int, index: Int }
 
 // The three arcs at each crossing must be all alike or all different.
 spec fn is_coloring(trips: [List<Pass>], colors: [Residue]) -> Bool {
@@ -70,9 +70,9 @@ spec fn is_coloring(trips: [List<Pass>], colors: [Residue]) -> Bool {
 }
 
 spec fn obeys_rule(trips: [List<Pass>], colors: [Residue], over: Place, under: Place) -> Bool {
-  a = value_of(colors, arc_at(trips, over.ring, over.index))
-  b = value_of(colors, arc_at(trips, under.ring, under.index))
-  c = value_of(colors, arc_at(trips, under.ring, under.index + 1))
+  a = value_of(colors, arc_at(trips, over.ring_index, over.index))
+  b = value_of(colors, arc_at(trips, under.ring_index, under.index))
+  c = value_of(colors, arc_at(trips, under.ring_index, under.index + 1))
   (a == b and b == c) or (a != b and b != c and a != c)
 }
 
@@ -82,14 +82,15 @@ spec fn goes_over(trips: [List<Pass>], over: Place, under: Place) -> Bool {
 }
 
 spec fn pass_at(trips: [List<Pass>], place: Place) -> Pass? {
-  (try trips.get(place.ring)).get(place.index)
+  (try trips.get(place.ring_index)).get(place.index)
 }
 
 // Arcs are numbered loop by loop. A new one starts at each underpass, and a loop ends on the one
 // that it started on.
-spec fn arc_at(trips: [List<Pass>], ring: Int, index: Int) -> Int {
-  if not (0 <= ring < trips.size and 0 <= index <= trips[ring].size) { return 0 }
-  total_arcs(trips[..ring]) + underpasses(trips[ring][..index]) % arcs_of(trips[ring])
+spec fn arc_at(trips: [List<Pass>], ring_index: Int, index: Int) -> Int {
+  if not (0 <= ring_index < trips.size and 0 <= index <= trips[ring_index].size) { return 0 }
+  total_arcs(trips[..ring_index])
+    + underpasses(trips[ring_index][..index]) % arcs_of(trips[ring_index])
 }
 
 spec fn total_arcs(trips: [List<Pass>]) -> Int { trips.sum(trip => arcs_of(trip)) }
@@ -102,7 +103,7 @@ pub fn Invariants.of(seen: Projection) -> Invariants {
   proof all_passes_are_paired(seen)
   Invariants {
     linking_numbers: linking_numbers(seen),
-    loop_colorings: List.filled_by(seen.passes.size, ring => own_colorings(seen, ring)),
+    loop_colorings: List.filled_by(seen.passes.size, ring_index => own_colorings(seen, ring_index)),
     model_colorings: count_colorings(seen.passes),
   }
 }
@@ -117,7 +118,7 @@ pub fn linking_numbers(seen: Projection) -> Map<(Int, Int), Int> {
         == if pair.0 < pair.1 { sum_of_signs(seen.crossings[..index], pair) } else { 0 }
     }
 
-    (a, b) = (crossing.over.ring, crossing.under.ring)
+    (a, b) = (crossing.over.ring_index, crossing.under.ring_index)
     if a != b {
       sums.get_or_insert((min(a, b), max(a, b)), 0) += crossing.sign
     }
@@ -144,16 +145,16 @@ fn nonzero_halves(sums: Map<(Int, Int), Int>) -> Map<(Int, Int), Int> {
   halves
 }
 
-fn own_colorings(seen: Projection, ring: Size) -> Colorings {
-  claim 3.power(result.exponent) == coloring_count([trip_alone(seen, ring)])
+fn own_colorings(seen: Projection, ring_index: Size) -> Colorings {
+  claim 3.power(result.exponent) == coloring_count([trip_alone(seen, ring_index)])
 
-  own_passes = seen.passes[ring].filter(pass => {
+  own_passes = seen.passes[ring_index].filter(pass => {
     crossing = seen.crossings[pass.crossing]
-    crossing.over.ring == crossing.under.ring
+    crossing.over.ring_index == crossing.under.ring_index
   })
 
-  prove own_passes == trip_alone(seen, ring)
-  proof own_passes_are_paired(seen, ring)
+  prove own_passes == trip_alone(seen, ring_index)
+  proof own_passes_are_paired(seen, ring_index)
   count_colorings([own_passes])
 }
 
@@ -189,22 +190,23 @@ fn number_arcs(trips: [List<Pass>]) -> (Map<Int, List<Int>>, Int) {
   claim has_arcs_before(trips, result.0, trips.size, 0) and result.1 == total_arcs(trips)
 
   var arcs_at = Map<Int, List<Int>>(), arc_count = 0
-  for ring, trip in trips {
-    invariant has_arcs_before(trips, arcs_at, ring, 0) and arc_count == total_arcs(trips[..ring])
+  for ring_index, trip in trips {
+    invariant has_arcs_before(trips, arcs_at, ring_index, 0)
+      and arc_count == total_arcs(trips[..ring_index])
 
     own_arcs = max(trip.count(pass => not pass.is_over), 1)
     var arc = 0
     for index, pass in trip {
       invariant arc == underpasses(trip[..index]) % own_arcs
-      invariant has_arcs_before(trips, arcs_at, ring, index)
+      invariant has_arcs_before(trips, arcs_at, ring_index, index)
 
-      prove arc_count + arc == arc_at(trips, ring, index)
+      prove arc_count + arc == arc_at(trips, ring_index, index)
       edit arcs = arcs_at.get_or_insert(pass.crossing, [])
       arcs.push(arc_count + arc)
       if not pass.is_over {
         arc = (arc + 1) % own_arcs
         prove arc == underpasses(trip[..index + 1]) % own_arcs
-        prove arc_count + arc == arc_at(trips, ring, index + 1)
+        prove arc_count + arc == arc_at(trips, ring_index, index + 1)
         arcs.push(arc_count + arc)
       }
     }

@@ -46,12 +46,12 @@ fn plain_linking_numbers(braid: Braid) -> Map<(Int, Int), Int> {
   var origins = List.filled_by(strand_count(braid), lane => lane)
   for twist in braid { origins.swap(twist.abs() - 1, twist.abs()) }
 
-  var rings = List.filled(origins.size, -1), ring_count = 0
+  var ring_indexes = List.filled(origins.size, -1), ring_count = 0
   for first in 0..origins.size {
-    if rings[first] >= 0 { continue }
+    if ring_indexes[first] >= 0 { continue }
     var lane = first
-    while rings[lane] < 0 {
-      rings[lane] = ring_count
+    while ring_indexes[lane] < 0 {
+      ring_indexes[lane] = ring_count
       lane = origins[lane]
     }
 
@@ -60,10 +60,10 @@ fn plain_linking_numbers(braid: Braid) -> Map<(Int, Int), Int> {
 
   var numbers = Map<(Int, Int), Int>()
   for twist in braid {
-    (left, right) = (rings[twist.abs() - 1], rings[twist.abs()])
+    (left, right) = (ring_indexes[twist.abs() - 1], ring_indexes[twist.abs()])
     (over, under) = if twist > 0 { (left, right) } else { (right, left) }
     if over < under { numbers.get_or_insert((over, under), 0) += twist.sign() }
-    rings.swap(twist.abs() - 1, twist.abs())
+    ring_indexes.swap(twist.abs() - 1, twist.abs())
   }
 
   numbers.filter((_, number) => number != 0)

@@ -4,6 +4,7 @@ part proofs/model
 import ./grid { Point, Rod, lies_on }
 
 // The rods are in the order of travel, and a right-angle connector joins each one to the next.
+// `loop` is a keyword, so a Loop is called `ring` in the code, and its place in a model an index.
 pub data Loop { name: Text, rods: List<Rod> }
   where rods.size >= 4 and every i in 0..rods.size { joins(rods[i], rods[following(i, rods.size)]) }
 

@@ -9,7 +9,7 @@ import ./view {
 }
 
 // A rod's loop, and its position in that loop.
-pub data RodId { ring: Size, rod: Size }
+pub data RodId { ring_index: Size, rod: Size }
 
 // The sign is 1 if the lower rod passes from right to left under someone who follows the upper one.
 pub data Crossing { over: RodId, under: RodId, sign: Int, spot: Spot } where sign is -1 | 1
@@ -26,16 +26,18 @@ pub type Projection {
   pub readonly crossings: List<Crossing>,  // In reading order on the page.
   pub readonly passes: List<List<Pass>>,   // For each loop, in the order of travel.
 }
-  claim every crossing in @crossings { max(crossing.over.ring, crossing.under.ring) < @passes.size }
+  claim every crossing in @crossings {
+    max(crossing.over.ring_index, crossing.under.ring_index) < @passes.size
+  }
   claim has_each_pass_once(@passes, @crossings)
 
 // Each crossing is passed once above and once below, by the loops that those rods belong to.
 spec fn has_each_pass_once(passes: [List<Pass>], crossings: [Crossing]) -> Bool {
-  every ring, trip in passes {
+  every ring_index, trip in passes {
     trip.all_distinct(pass => pass) and every pass: Pass {
       trip.has(pass)
         == (crossings.get(pass.crossing) is some(crossing)
-          and crossing.rod(pass.is_over).ring == ring)
+          and crossing.rod(pass.is_over).ring_index == ring_index)
     }
   }
 }
@@ -111,13 +113,15 @@ pub fn project(model: Model, view: View) -> Projection {
   for index, crossing in crossings {
     invariant passes.size == model.loops.size and has_each_pass_once(passes, crossings[..index])
 
-    passes[crossing.over.ring].push(Pass { crossing: index, is_over: true })
-    passes[crossing.under.ring].push(Pass { crossing: index, is_over: false })
+    passes[crossing.over.ring_index].push(Pass { crossing: index, is_over: true })
+    passes[crossing.under.ring_index].push(Pass { crossing: index, is_over: false })
   }
 
-  for ring, edit trip in passes {
+  for ring_index, edit trip in passes {
     invariant has_each_pass_once(passes, crossings)
-    invariant every done in passes[..ring] { is_in_order_of_travel(model, view, crossings, done) }
+    invariant every done in passes[..ring_index] {
+      is_in_order_of_travel(model, view, crossings, done)
+    }
 
     sort_by_travel(model, view, crossings, edit trip)
   }
@@ -132,7 +136,8 @@ fn sort_by_travel(model: Model, view: View, crossings: [Crossing], edit trip: Li
 
   proved require every a in trip {
     every b in trip {
-      crossings[a.crossing].rod(a.is_over).ring == crossings[b.crossing].rod(b.is_over).ring
+      crossings[a.crossing].rod(a.is_over).ring_index
+        == crossings[b.crossing].rod(b.is_over).ring_index
     }
   }
 
@@ -147,7 +152,7 @@ fn sort_by_travel(model: Model, view: View, crossings: [Crossing], edit trip: Li
 fn travel_key(model: Model, view: View, crossings: [Crossing], pass: Pass) -> (Int, (Int, Int)) {
   crossing = crossings[pass.crossing]
   id = crossing.rod(pass.is_over)
-  (id.rod, progress(view.of(model.loops[id.ring].rods[id.rod]), crossing.spot))
+  (id.rod, progress(view.of(model.loops[id.ring_index].rods[id.rod]), crossing.spot))
 }
 
 // A key that rises as the spot moves along the rod.
@@ -206,19 +211,19 @@ pub proof fn no_crossing_is_missed(
 }
 
 spec fn is_joined_to(model: Model, id: RodId, next: RodId) -> Bool {
-  id.ring == next.ring
-    and model.loops.get(id.ring) is some(ring)
+  id.ring_index == next.ring_index
+    and model.loops.get(id.ring_index) is some(ring)
     and next.rod == following(id.rod, ring.rods.size)
 }
 
 // The rod that an id names, in the page's own axes.
 fn rod_in_view(model: Model, view: View, id: RodId) -> Rod? {
-  ring = try model.loops.get(id.ring)
+  ring = try model.loops.get(id.ring_index)
   view.of(try ring.rods.get(id.rod))
 }
 
 spec fn is_rod_of(model: Model, id: RodId) -> Bool {
-  model.loops.get(id.ring) is some(ring) and id.rod < ring.rods.size
+  model.loops.get(id.ring_index) is some(ring) and id.rod < ring.rods.size
 }
 
 // Whether the two rods do cross at that spot, with that one on top and with that sign.
@@ -292,9 +297,7 @@ fn rods_along(model: Model, view: View, page_axis: Axis) -> List<(RodId, Rod)> {
       invariant lists_rods_before(model, view, page_axis, found, ring_index, rod_index)
 
       seen = view.of(rod)
-      if seen.axis() == page_axis {
-        found.push((RodId { ring: ring_index, rod: rod_index }, seen))
-      }
+      if seen.axis() == page_axis { found.push((RodId { ring_index, rod: rod_index }, seen)) }
     }
   }
 

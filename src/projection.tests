@@ -6,7 +6,9 @@ import ./notation { read_model }
 test "two rings through each other cross twice, each once on top" {
   // a runs counterclockwise seen from above, and b rises through it, as in the right-hand rule.
   seen = clearest(read_model("a: x+2 y+2 x-2 y-2\nb at 1,1,-1: z+2 y+2 z-2 y-2"))
-  expect seen.crossings.map(each => (each.over.ring, each.under.ring, each.sign)).sorted()
+  expect seen.crossings
+      .map(each => (each.over.ring_index, each.under.ring_index, each.sign))
+      .sorted()
     == [(0, 1, 1), (1, 0, 1)]
 }
 
@@ -37,14 +39,18 @@ fn area(a: Point, b: Point, c: Point) -> Int {
 // Lists the rods that cross this one, in order, by the general test for two line segments.
 fn plain_crossers(model: Model, view: View, rod: Rod) -> List<(RodId, Bool)> {
   var found = List<(F64, RodId, Bool)>()
-  for ring, each in model.loops {
-    for index, other in each.rods.map(unseen => view.of(unseen)) {
+  for ring_index, ring in model.loops {
+    for index, other in ring.rods.map(unseen => view.of(unseen)) {
       (start, end) = (area(other.from, other.to, rod.from), area(other.from, other.to, rod.to))
       if start.sign() * end.sign() < 0
           and area(rod.from, rod.to, other.from).sign() * area(rod.from, rod.to, other.to).sign()
             < 0 {
         found.push(
-          (F64(start) / F64(start - end), RodId { ring, rod: index }, rod.from.z < other.from.z)
+          (
+            F64(start) / F64(start - end),
+            RodId { ring_index, rod: index },
+            rod.from.z < other.from.z,
+          )
         )
       }
     }

@@ -133,4 +133,6 @@ fn crossing_table(model: Model, seen: Projection) -> List<Text> {
   lines_of(unicode.format_table(rows, [:right, :left, :left, :left]))
 }
 
-fn rod_name(model: Model, id: RodId) -> Text { "{model.loops[id.ring].name} rod {id.rod + 1}" }
+fn rod_name(model: Model, id: RodId) -> Text {
+  "{model.loops[id.ring_index].name} rod {id.rod + 1}"
+}

@@ -4,13 +4,13 @@ part proofs/tangle
 import ./grid { Direction, Point, Rod, lies_on }
 import ./model { Loop, Model, follows_axes, leg }
 
-// A strand's way through one grid point. `ring` is the position of its loop in the model.
-pub data Joint { previous: Point, next: Point, ring: Size }
+// A strand's way through one grid point. `ring_index` says which loop the strand is part of.
+pub data Joint { previous: Point, next: Point, ring_index: Size }
 
 // A point has at most one joint, so strands can't touch.
 pub type Tangle { names: List<Text>, pub readonly joints: Map<Point, Joint> }
   claim every point, _ in @joints { is_unbroken_at(@joints, point) }
-  claim every _, joint in @joints { joint.ring < @names.size }
+  claim every _, joint in @joints { joint.ring_index < @names.size }
   claim are_in_one_piece(@joints)
 
 // No set of points can have just part of a loop, unless a strand runs into it or out of it.
@@ -28,7 +28,9 @@ spec fn cuts_no_strand(joints: Map<Point, Joint>, side: SpecSet<Point>) -> Bool 
 
 spec fn divides_no_loop(joints: Map<Point, Joint>, side: SpecSet<Point>) -> Bool {
   every a, one in joints {
-    every b, other in joints { one.ring != other.ring or side.has(a) == side.has(b) }
+    every b, other in joints {
+      one.ring_index != other.ring_index or side.has(a) == side.has(b)
+    }
   }
 }
 
@@ -44,7 +46,7 @@ fn carries_on(point: Point, joint: Joint, previous: Joint?, next: Joint?) -> Boo
     and joint.next != joint.previous
     and ahead.previous == point
     and behind.next == point
-    and ahead.ring == joint.ring
+    and ahead.ring_index == joint.ring_index
 }
 
 fn are_neighbors(a: Point, b: Point) -> Bool {
@@ -53,36 +55,36 @@ fn are_neighbors(a: Point, b: Point) -> Bool {
 
 // Whether the tangle has just the model's loops, and each takes just the same unit steps.
 pub spec fn Tangle.matches(self, model: Model) -> Bool {
-  @names == model.loops.map(each => each.name) and traces(@joints, model)
+  @names == model.loops.map(ring => ring.name) and traces(@joints, model)
 }
 
 spec fn traces(joints: Map<Point, Joint>, model: Model) -> Bool {
-  (every _, joint in joints { joint.ring < model.loops.size })
-    and every ring, each in model.loops { traces_loop(joints, ring, each) }
+  (every _, joint in joints { joint.ring_index < model.loops.size })
+    and every ring_index, ring in model.loops { traces_loop(joints, ring_index, ring) }
 }
 
-spec fn traces_loop(joints: Map<Point, Joint>, ring: Int, each: Loop) -> Bool {
-  every step: Rod { each.has_step(step) == takes_step(joints, ring, step) }
+spec fn traces_loop(joints: Map<Point, Joint>, ring_index: Int, ring: Loop) -> Bool {
+  every step: Rod { ring.has_step(step) == takes_step(joints, ring_index, step) }
 }
 
-spec fn takes_step(joints: Map<Point, Joint>, ring: Int, step: Rod) -> Bool {
-  joints.get(step.from) is some(joint) and joint.ring == ring and joint.next == step.to
+spec fn takes_step(joints: Map<Point, Joint>, ring_index: Int, step: Rod) -> Bool {
+  joints.get(step.from) is some(joint) and joint.ring_index == ring_index and joint.next == step.to
 }
 
 pub fn Tangle.of(model: Model) -> Tangle {
   claim result.matches(model) and result.comes_from(model)
 
   var joints = Map<Point, Joint>()
-  for ring, each in model.loops {
+  for ring_index, ring in model.loops {
     invariant adds_no_step(joints, model)
-    invariant every done in 0..ring { has_laid(joints, model.loops[done].rods) }
+    invariant every done in 0..ring_index { has_laid(joints, model.loops[done].rods) }
 
-    for i, rod in each.rods {
-      invariant adds_no_step(joints, model) and has_laid(joints, each.rods[..i])
-      invariant every done in 0..ring { has_laid(joints, model.loops[done].rods) }
+    for i, rod in ring.rods {
+      invariant adds_no_step(joints, model) and has_laid(joints, ring.rods[..i])
+      invariant every done in 0..ring_index { has_laid(joints, model.loops[done].rods) }
 
-      arriving = each.rods[(i - 1).floor_mod(each.rods.size)].direction()
-      lay_rod(edit joints, rod, arriving, ring)
+      arriving = ring.rods[(i - 1).floor_mod(ring.rods.size)].direction()
+      lay_rod(edit joints, rod, arriving, ring_index)
     }
   }
 
@@ -93,21 +95,21 @@ pub fn Tangle.of(model: Model) -> Tangle {
   proof laid_rods_trace_model(joints, model)
   proof traced_loops_are_in_one_piece(joints, model)
   prove History { stages: [joints], squares: [] }.leads(model, joints)
-  Tangle { names: model.loops.map(each => each.name), joints }
+  Tangle { names: model.loops.map(ring => ring.name), joints }
 }
 
 // Adds a joint at each of the rod's points but its last, where the next rod starts.
-fn lay_rod(edit joints: Map<Point, Joint>, rod: Rod, arriving: Direction, ring: Size) {
+fn lay_rod(edit joints: Map<Point, Joint>, rod: Rod, arriving: Direction, ring_index: Size) {
   proved require rod.is_straight()
 
-  claim is_laid_up_to(old joints, joints, rod, ring, rod.to)
+  claim is_laid_up_to(old joints, joints, rod, ring_index, rod.to)
 
   var previous = rod.from.moved(arriving.opposite()), point = rod.from
   while point != rod.to {
-    invariant lies_on(point, rod) and is_laid_up_to(old joints, joints, rod, ring, point)
+    invariant lies_on(point, rod) and is_laid_up_to(old joints, joints, rod, ring_index, point)
 
     next = point.moved(rod.direction())
-    joints[point] = Joint { previous, next, ring }
+    joints[point] = Joint { previous, next, ring_index }
     previous = point
     point = next
   }
@@ -120,26 +122,26 @@ pub fn Tangle.to_model(self) -> Model {
   var stops = List.filled(@names.size, List<Point>())
   for start in @joints.keys().sorted_by(point => (point.x, point.y, point.z)) {
     invariant stops.size == @names.size
-    invariant every ring, route in stops { is_route(@joints, ring, route) }
+    invariant every ring_index, route in stops { is_route(@joints, ring_index, route) }
 
-    ring = @joints[start].ring
-    if stops[ring].is_empty() { stops[ring] = @route_from(start) }
+    ring_index = @joints[start].ring_index
+    if stops[ring_index].is_empty() { stops[ring_index] = @route_from(start) }
   }
 
-  loops = List.filled_by(stops.size, ring => @loop_along(ring, stops[ring]))
+  loops = List.filled_by(stops.size, ring_index => @loop_along(ring_index, stops[ring_index]))
   Model.of(loops) catch _ { panic("a tangle's strands never touch") }
 }
 
 fn Tangle.route_from(self, start: Point) -> List<Point> {
   require @joints.has(start)
 
-  spec ring = @joints[start].ring
-  claim is_route(@joints, ring, result)
+  spec ring_index = @joints[start].ring_index
+  claim is_route(@joints, ring_index, result)
 
   var route: List<Point> = [start], point = @joints[start].next
   while point != start {
     invariant every i, from in route {
-      takes_step(@joints, ring, Rod { from, to: route.get(i + 1) else point })
+      takes_step(@joints, ring_index, Rod { from, to: route.get(i + 1) else point })
     }
 
     prove is_unbroken_at(@joints, route[route.size - 1])
@@ -150,13 +152,13 @@ fn Tangle.route_from(self, start: Point) -> List<Point> {
   route
 }
 
-fn Tangle.loop_along(self, ring: Size, route: [Point]) -> Loop {
-  proved require ring < @names.size, is_route(@joints, ring, route)
+fn Tangle.loop_along(self, ring_index: Size, route: [Point]) -> Loop {
+  proved require ring_index < @names.size, is_route(@joints, ring_index, route)
 
-  claim result.name == @names[ring] and traces_loop(@joints, ring, result)
+  claim result.name == @names[ring_index] and traces_loop(@joints, ring_index, result)
 
-  whole = Loop.through(@names[ring], route) catch _ { panic("a strand never doubles back") }
-  proof route_is_whole_loop(self, ring, route)
+  whole = Loop.through(@names[ring_index], route) catch _ { panic("a strand never doubles back") }
+  proof route_is_whole_loop(self, ring_index, route)
   whole
 }
 
@@ -194,7 +196,7 @@ spec data History { stages: List<Map<Point, Joint>>, squares: List<Square> }
 
 // Whether some run of safe moves leads from the model to this tangle.
 pub spec fn Tangle.comes_from(self, origin: Model) -> Bool {
-  @names == origin.loops.map(each => each.name) and can_reach(origin, @joints)
+  @names == origin.loops.map(ring => ring.name) and can_reach(origin, @joints)
 }
 
 spec fn can_reach(origin: Model, joints: Map<Point, Joint>) -> Bool {
@@ -234,7 +236,10 @@ pub fn Tangle.push(edit self, from: Point, direction: Direction) -> Bool {
   }
 
   // No other loop is disturbed, and nothing changes beyond the square.
-  claim every point, other in was { other.ring == was[from].ring or @joints.get(point) == other }
+  claim every point, other in was {
+    other.ring_index == was[from].ring_index or @joints.get(point) == other
+  }
+
   claim every point: Point {
     [from, end, far_start, far_end].has(point) or @joints.get(point) == was.get(point)
   }
@@ -269,13 +274,13 @@ fn reroute(edit joints: Map<Point, Joint>, square: Square) {
   claim every point: Point { joints.get(point) == rerouted(old joints, square, point) }
 
   Square { from, to, far_from, far_to } = square
-  ring = joints[from].ring
+  ring_index = joints[from].ring_index
   if edit joints.get(far_from) is some(joint) {
     joint.next = far_to
     joints.swap_remove(from)
   } else {
     joints[from].next = far_from
-    joints[far_from] = Joint { previous: from, next: far_to, ring }
+    joints[far_from] = Joint { previous: from, next: far_to, ring_index }
   }
 
   if edit joints.get(far_to) is some(joint) {
@@ -283,7 +288,7 @@ fn reroute(edit joints: Map<Point, Joint>, square: Square) {
     joints.swap_remove(to)
   } else {
     joints[to].previous = far_to
-    joints[far_to] = Joint { previous: far_from, next: to, ring }
+    joints[far_to] = Joint { previous: far_from, next: to, ring_index }
   }
 }
 

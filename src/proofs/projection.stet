@@ -7,17 +7,17 @@ spec fn lists_rods_before(
   view: View,
   axis: Axis,
   found: [(RodId, Rod)],
-  ring: Int,
+  ring_index: Int,
   rod: Int,
 ) -> Bool {
   found.all_distinct(each => each.0)
     and (every (id, seen) in found {
-      (id.ring, id.rod) < (ring, rod)
+      (id.ring_index, id.rod) < (ring_index, rod)
         and rod_in_view(model, view, id) == seen
         and seen.axis() == axis
     })
     and every id: RodId {
-      if is_rod_of(model, id) and (id.ring, id.rod) < (ring, rod) {
+      if is_rod_of(model, id) and (id.ring_index, id.rod) < (ring_index, rod) {
         rod_in_view(model, view, id) is some(seen)
           and (seen.axis() != axis or found.has((id, seen)))
       }
@@ -36,7 +36,7 @@ proof fn view_keeps_shape(model: Model, view: View, a: RodId, b: RodId, one: Rod
   claim if is_joined_to(model, a, b) { one.to == other.from and one.axis() != other.axis() }
   claim is_joined_to(model, a, b) or is_joined_to(model, b, a) or one.contact(other) is none
 
-  (first, second) = (model.loops[a.ring].rods[a.rod], model.loops[b.ring].rods[b.rod])
+  (first, second) = (model.loops[a.ring_index].rods[a.rod], model.loops[b.ring_index].rods[b.rod])
   prove first.is_straight() and second.is_straight()
   prove is_joined_to(model, a, b) or is_joined_to(model, b, a) or first.contact(second) is none
 }
@@ -85,12 +85,13 @@ proof fn keys_rise_along_loop(model: Model, view: View, crossings: [Crossing], a
   require crossings.size <= 1 << 48
   require crossings.get(a.crossing) is some(one) and is_crossing(model, view, one)
   require crossings.get(b.crossing) is some(other) and is_crossing(model, view, other)
-  require crossings[a.crossing].rod(a.is_over).ring == crossings[b.crossing].rod(b.is_over).ring
+  require crossings[a.crossing].rod(a.is_over).ring_index
+    == crossings[b.crossing].rod(b.is_over).ring_index
   require not (travel_key(model, view, crossings, b) < travel_key(model, view, crossings, a))
 
   claim comes_first(model, view, crossings, a, b)
 
   id = crossings[a.crossing].rod(a.is_over)
-  prove model.loops[id.ring].rods[id.rod].is_straight()
+  prove model.loops[id.ring_index].rods[id.rod].is_straight()
   prove rod_in_view(model, view, id) is some(rod) and rod.is_straight() and rod.axis() != :z
 }

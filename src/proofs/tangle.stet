@@ -7,13 +7,13 @@ spec fn is_laid_up_to(
   was: Map<Point, Joint>,
   now: Map<Point, Joint>,
   rod: Rod,
-  ring: Int,
+  ring_index: Int,
   end: Point,
 ) -> Bool {
   every point: Point {
     if leaves(Rod { ..rod, to: end }, point) {
       now.get(point) is some(joint)
-        and joint.ring == ring
+        and joint.ring_index == ring_index
         and rod.has_step(Rod { from: point, to: joint.next })
     } else {
       now.get(point) == was.get(point)
@@ -23,7 +23,8 @@ spec fn is_laid_up_to(
 
 spec fn adds_no_step(joints: Map<Point, Joint>, model: Model) -> Bool {
   every point, joint in joints {
-    model.loops.get(joint.ring) is some(ring) and ring.has_step(Rod { from: point, to: joint.next })
+    model.loops.get(joint.ring_index) is some(ring)
+      and ring.has_step(Rod { from: point, to: joint.next })
   }
 }
 
@@ -67,13 +68,13 @@ proof fn laid_rods_trace_model(joints: Map<Point, Joint>, model: Model) {
 
   claim traces(joints, model)
 
-  prove every ring, each in model.loops {
+  prove every ring_index, ring in model.loops {
     every step: Rod {
-      if each.has_step(step) { takes_step(joints, ring, step) }
+      if ring.has_step(step) { takes_step(joints, ring_index, step) }
     }
   } by {
     joint = joints[step.from]
-    one_step_leaves_point(model, ring, step, joint.ring, Rod { ..step, to: joint.next })
+    one_step_leaves_point(model, ring_index, step, joint.ring_index, Rod { ..step, to: joint.next })
   }
 }
 
@@ -121,9 +122,9 @@ proof fn traced_loops_are_in_one_piece(joints: Map<Point, Joint>, model: Model) 
     if cuts_no_strand(joints, side) { divides_no_loop(joints, side) }
   } by {
     prove every point, joint in joints {
-      side.has(point) == side.has(model.loops[joint.ring].rods[0].from)
+      side.has(point) == side.has(model.loops[joint.ring_index].rods[0].from)
     } by {
-      (ring, step) = (model.loops[joint.ring], Rod { from: point, to: joint.next })
+      (ring, step) = (model.loops[joint.ring_index], Rod { from: point, to: joint.next })
       loop_is_on_one_side(ring, side, rod_with(ring, step), point)
     }
   }
@@ -171,22 +172,23 @@ proof fn side_divides_no_loop(
 
   prove every point, joint in now {
     any origin, other in was {
-      other.ring == joint.ring and earlier.has(origin) == side.has(point)
+      other.ring_index == joint.ring_index and earlier.has(origin) == side.has(point)
     }
   }
 }
 
-spec fn is_route(joints: Map<Point, Joint>, ring: Int, route: [Point]) -> Bool {
-  every i in 0..route.size { takes_step(joints, ring, leg(route, i)) }
+spec fn is_route(joints: Map<Point, Joint>, ring_index: Int, route: [Point]) -> Bool {
+  every i in 0..route.size { takes_step(joints, ring_index, leg(route, i)) }
 }
 
 // No strand runs into a closed route or out of it, so it has all of its loop.
-proof fn route_is_whole_loop(tangle: Tangle, ring: Int, route: [Point]) {
-  require is_route(tangle.joints, ring, route), route.size > 0
+proof fn route_is_whole_loop(tangle: Tangle, ring_index: Int, route: [Point]) {
+  require is_route(tangle.joints, ring_index, route), route.size > 0
 
   claim follows_axes(route)
   claim every step: Rod {
-    takes_step(tangle.joints, ring, step) == any i in 0..route.size { leg(route, i).has_step(step) }
+    takes_step(tangle.joints, ring_index, step)
+      == any i in 0..route.size { leg(route, i).has_step(step) }
   }
 
   (joints, side) = (tangle.joints, SpecSet.of(route))
@@ -206,8 +208,8 @@ proof fn route_is_whole_loop(tangle: Tangle, ring: Int, route: [Point]) {
   // No strand runs into the route or out of it, so it has all of its loop.
   prove cuts_no_strand(joints, side)
   prove divides_no_loop(joints, side)
-  prove takes_step(joints, ring, leg(route, 0))
-  prove every point, joint in joints { joint.ring != ring or route.has(point) }
+  prove takes_step(joints, ring_index, leg(route, 0))
+  prove every point, joint in joints { joint.ring_index != ring_index or route.has(point) }
 }
 
 proof fn history_goes_on(was: Map<Point, Joint>, now: Map<Point, Joint>, square: Square) {
