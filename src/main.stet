@@ -28,7 +28,7 @@ claim before Console.print(_) { Report.new returned _ }
 claim never uses Stdout except [Console.print, cli.read, cli.report]
 
 // The report gets the model that was read and the search's result for it. The printed model is that
-// result, once stretched. The given model takes its place only if it fits the kit, and is shorter.
+// result, once stretched. The given model takes its place only if it fits the kit, and is better.
 claim before Report.new(given, tightened, printed) {
   (any notation.read_model(_) returned model { model == given })
     and (any search.tighten(start, _, _) returned end { start == given and end == tightened })

@@ -122,6 +122,17 @@ pub spec fn is_square(ring: Loop) -> Bool {
     and every side in [b, c, d] { span(side) == span(a) }
 }
 
+// No loop is shorter than this one, and no strand can pass through it.
+pub fn Loop.is_one_by_one_square(self) -> Bool {
+  claim result == is_unit_square(self)
+
+  @is_simple_square() and @rods[0].length() == 1
+}
+
+pub spec fn is_unit_square(ring: Loop) -> Bool {
+  is_square(ring) and every rod in ring.rods { span(rod) == 1 }
+}
+
 pub spec fn span(rod: Rod) -> Int {
   (rod.to.x - rod.from.x).abs() + (rod.to.y - rod.from.y).abs() + (rod.to.z - rod.from.z).abs()
 }
@@ -219,6 +230,7 @@ pub fn Model.only(self, indexes: [Int]) -> Model {
 pub fn Model.length(self) -> i128 { @loops.sum(ring => ring.length()) }
 pub fn Model.rod_count(self) -> Int { @loops.sum(ring => ring.rods.size) }
 
-pub fn is_shorter(model: Model, other: Model) -> Bool {
+// Whether the model has fewer units than the other, or as many in fewer rods.
+pub fn has_fewer_units_then_rods(model: Model, other: Model) -> Bool {
   (model.length(), model.rod_count()) < (other.length(), other.rod_count())
 }

@@ -2,7 +2,7 @@
 import random
 import ./gaps { close_gaps, have_same_layout }
 import ./grid { Direction, Point, Rod }
-import ./model { Model, is_shorter }
+import ./model { Model, has_fewer_units_then_rods }
 import ./tangle { Tangle }
 
 // How many moves each stage of a round tries, for each unit of the model's length.
@@ -13,10 +13,14 @@ const straightenings_per_unit = 200
 // loops grow faster than they shrink.
 const loosening_chance = 0.06
 
+// The chance that a flip which adds a rod is tried, at the start of straightening. Such a flip can
+// make room for others that save more. The value isn't delicate: on small knots, 0 and 1 give about
+// as many rods.
+const extra_rod_chance = 0.3
+
 // A knot that's simply pulled tight usually jams, so each round loosens it and pulls it tight
 // again. The same seed always gives the same result.
 pub fn tighten(given: Model, rounds: Size, seed: Int) -> Model {
-  claim result.length() <= given.length()
   claim result == given
     or (result.length(), result.rod_count()) < (given.length(), given.rod_count())
 
@@ -28,7 +32,7 @@ pub fn tighten(given: Model, rounds: Size, seed: Int) -> Model {
   claim result == given or bends_into(given, result)
 
   start = close_gaps(given)
-  var best = if is_shorter(start, given) { start } else { given }
+  var best = if has_fewer_units_then_rods(start, given) { start } else { given }
   var search = Search { tangle: Tangle.of(start), rng: random.new(seed), origin: proof_only(start) }
   prove Bending { start, tangle: search.tangle, end: start }.leads(given, start)
   for round in 0..=rounds {
@@ -42,9 +46,9 @@ pub fn tighten(given: Model, rounds: Size, seed: Int) -> Model {
     bent = search.tangle.to_model()
     candidate = close_gaps(bent)
     prove Bending { start, tangle: search.tangle, end: bent }.leads(given, candidate)
-    if is_shorter(candidate, best) { best = candidate }
+    if has_fewer_units_then_rods(candidate, best) { best = candidate }
 
-    if best.loops.all(ring => ring.length() == 4) { break }
+    if best.loops.all(ring => ring.is_one_by_one_square()) { break }
   }
 
   best
@@ -130,7 +134,7 @@ fn Search.straighten(edit self) {
     joint = @tangle.joints[corner]
     (before, after) = (@steps_at(joint.previous).0, @steps_at(joint.next).1)
     added = turns([before, leaving, arriving, after]) - turns([before, arriving, leaving, after])
-    if added <= 0 or @rng.chance((0.3 * F64(left) / F64(tries)).powi(added)) {
+    if added <= 0 or @rng.chance((extra_rod_chance * F64(left) / F64(tries)).powi(added)) {
       _ = @tangle.push(corner, arriving.opposite())
     }
   }

@@ -1,6 +1,6 @@
 // Splits a model's loops into parts that plainly come apart. Loops are named by their indexes.
 import ./grid { Axis }
-import ./model { Loop, Model, is_square, span }
+import ./model { Loop, Model, is_unit_square }
 
 // A way to take some loops away from the rest.
 type Cut =
@@ -28,10 +28,6 @@ spec fn Cut.leaves(self, model: Model, index: Int) -> Bool {
     :unit_square(square) => index != square
     :wall(axis, plane) => every rod in ring.rods { rod.low(axis) > plane }
   }
-}
-
-spec fn is_unit_square(ring: Loop) -> Bool {
-  is_square(ring) and every rod in ring.rods { span(rod) == 1 }
 }
 
 spec fn has_no_cut(model: Model, indexes: [Int]) -> Bool {
@@ -137,8 +133,7 @@ fn find_cut(model: Model, indexes: [Int]) -> Cut? {
 
   if indexes.all(index => index == indexes[0]) { return none }
   for index in indexes {
-    ring = model.loops[index]
-    if ring.is_simple_square() and ring.rods[0].length() == 1 { return Cut.unit_square(index) }
+    if model.loops[index].is_one_by_one_square() { return Cut.unit_square(index) }
   }
 
   find_wall(model, indexes, :x)

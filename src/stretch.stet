@@ -3,7 +3,7 @@ part proofs/stretch
 
 import ./gaps { Places, have_same_layout, keeps_planes_in_order, move_planes, planes_across }
 import ./grid { Axis, Rod }
-import ./model { Loop, Model, is_shorter, span }
+import ./model { Loop, Model, has_fewer_units_then_rods, span }
 
 pub type MinRod = Int where 1 <= it <= 100
 
@@ -22,7 +22,11 @@ fn fits(model: Model, min_rod: MinRod) -> Bool {
 // Stretching can add more than tightening saved, so a given model that fits may be the better one.
 pub fn best_for_kit(given: Model, tightened: Model, min_rod: MinRod) -> Model {
   stretched = stretch(tightened, min_rod)
-  if fits(given, min_rod) and is_shorter(given, stretched) { given } else { stretched }
+  if fits(given, min_rod) and has_fewer_units_then_rods(given, stretched) {
+    given
+  } else {
+    stretched
+  }
 }
 
 pub fn stretch(model: Model, min_rod: MinRod) -> Model {

@@ -324,26 +324,3 @@ spec fn rerouted(was: Map<Point, Joint>, square: Square, point: Point) -> Joint?
 
   was.get(point)
 }
-
-proof fn rerouting_breaks_nothing(was: Map<Point, Joint>, square: Square, point: Point) {
-  require is_unbroken_at(was, point)
-  require is_unbroken_at(was, square.far_from), is_unbroken_at(was, square.far_to)
-  require is_unbroken_at(was, square.from), is_unbroken_at(was, square.to)
-  require has_four_corners(square), was.get(square.from) is some(start) and start.next == square.to
-  require are_neighbors(square.from, square.far_from), are_neighbors(square.far_from, square.far_to)
-  require are_neighbors(square.far_to, square.to)
-  require is_clear(was, square.from, square.far_from, square.far_to)
-  require not encircles(was, square.far_from, square.far_to)
-
-  claim ends_unbroken(was, square, point)
-
-  prove ends_unbroken(was, square, square.from)
-  prove ends_unbroken(was, square, square.to)
-  prove ends_unbroken(was, square, square.far_from)
-  prove ends_unbroken(was, square, square.far_to)
-}
-
-spec fn ends_unbroken(was: Map<Point, Joint>, square: Square, point: Point) -> Bool {
-  joint = rerouted(was, square, point) else return true
-  carries_on(point, joint, rerouted(was, square, joint.previous), rerouted(was, square, joint.next))
-}

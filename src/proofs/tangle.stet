@@ -130,6 +130,29 @@ proof fn traced_loops_are_in_one_piece(joints: Map<Point, Joint>, model: Model) 
   }
 }
 
+proof fn rerouting_breaks_nothing(was: Map<Point, Joint>, square: Square, point: Point) {
+  require is_unbroken_at(was, point)
+  require is_unbroken_at(was, square.far_from), is_unbroken_at(was, square.far_to)
+  require is_unbroken_at(was, square.from), is_unbroken_at(was, square.to)
+  require has_four_corners(square), was.get(square.from) is some(start) and start.next == square.to
+  require are_neighbors(square.from, square.far_from), are_neighbors(square.far_from, square.far_to)
+  require are_neighbors(square.far_to, square.to)
+  require is_clear(was, square.from, square.far_from, square.far_to)
+  require not encircles(was, square.far_from, square.far_to)
+
+  claim ends_unbroken(was, square, point)
+
+  prove ends_unbroken(was, square, square.from)
+  prove ends_unbroken(was, square, square.to)
+  prove ends_unbroken(was, square, square.far_from)
+  prove ends_unbroken(was, square, square.far_to)
+}
+
+spec fn ends_unbroken(was: Map<Point, Joint>, square: Square, point: Point) -> Bool {
+  joint = rerouted(was, square, point) else return true
+  carries_on(point, joint, rerouted(was, square, joint.previous), rerouted(was, square, joint.next))
+}
+
 proof fn rerouting_splits_no_loop(was: Map<Point, Joint>, now: Map<Point, Joint>, square: Square) {
   require is_safe_move(was, now, square), are_in_one_piece(was)
   require every point, _ in was { is_unbroken_at(was, point) }
