@@ -1,7 +1,7 @@
 # Notes
 
 The *given* model is the one that came in, the *tightened* model is the search's result for it, and
-the *printed* model is the one that the report describes. Only `--min-rod` makes the last two differ.
+the *printed* model is the one to build. Only `--min-rod` makes the last two differ.
 
 ## Rules that must always hold
 1. A model is accepted only if every loop closes and no two strands touch, and the same is true of
