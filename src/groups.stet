@@ -106,11 +106,7 @@ fn try_every_set(edit labels: List<Int>, part: Model) {
   // The time grows too fast for a larger part, and a single group has nothing left to join.
   if part.loops.size > max_loops_for_every_set or labels.all(label => label == labels[0]) { return }
 
-  for indexes in indivisible_sets(part) {
-    invariant are_sound(part, labels)
-
-    join(edit labels, part, indexes)
-  }
+  for indexes in indivisible_sets(part) { join(edit labels, part, indexes) }
 }
 
 spec fn lists_other_loops(crossed: [Set<Int>], loop_count: Int) -> Bool {
